@@ -1,0 +1,18 @@
+# Notes
+
+## Open questions about the spec
+- **What if one prefix is given two different records?** Letting the first or the last win would make
+  the order matter, which the spec forbids. So the build is refused, and names the prefix.
+- **Is a label a whole record, or a part of one, such as its region?** Either. A caller can list the
+  blocks of one record, or of all the records that pass a test.
+- **Is ::ffff:192.0.2.1 the same visitor as 192.0.2.1?** Yes, since a dual-stack socket reports IPv4
+  visitors in that form. A block "contains" an address just when std's `addr.Net.contains` says so.
+
+## Rules that must always hold
+1. An address gets the record of the longest prefix that contains it, and none if no prefix does.
+2. The order in which I add prefixes never changes the table, not even by a byte.
+3. Every address in the block that a lookup returns has the same record, and no wider block will do.
+4. The blocks listed for a label cover its addresses and no others. None overlap, and no two could be
+   joined.
+5. No subtree or record is stored twice, and no link is a bit wider than it has to be.
+6. A damaged file is refused when I open it. No bytes can crash or hang a lookup.

@@ -1,0 +1,3 @@
+// A compact map from network address prefixes to records, such as a region or a provider.
+
+pub module
