@@ -1,0 +1,61 @@
+// Prefixes as paths down a binary tree, in one form for both IPv4 and IPv6.
+
+import addr { Addr, Net }
+
+pub table Family | address_bits: Length {
+  v4             | 32
+  v6             | 128
+}
+
+pub type Length = u8 where it <= 128
+pub type Bit = Int where 0 <= it <= 1
+
+// The first bit of the path is the top bit of `high`, in either family. The bits after `length` are
+// zero.
+pub data Prefix { high: u64, low: u64, length: Length }
+
+// The prefix of no bits, which every address of a family has.
+pub const everything = Prefix { high: 0, low: 0, length: 0 }
+
+pub fn family_of(address: Addr) -> Family {
+  if address is :v4(_) { :v4 } else { :v6 }
+}
+
+pub fn of_net(net: Net) -> Prefix {
+  length = Length(net.prefix_length)
+  match net.first {
+    :v4(bits) => Prefix { high: u64(bits) << 32, low: 0, length }
+    :v6(high, low) => Prefix { high, low, length }
+  }
+}
+
+pub fn Prefix.to_net(self, family: Family) -> Net {
+  require @length <= family.address_bits
+
+  first: Addr = match family {
+    :v4 => :v4(u32(@high >> 32))
+    :v6 => :v6(@high, @low)
+  }
+
+  Net.new(first, @length) else never
+}
+
+// Returns the bit that chooses the branch at this depth of the tree.
+pub fn Prefix.bit(self, depth: Int) -> Bit {
+  require 0 <= depth < 128
+
+  word = if depth < 64 { @high } else { @low }
+  Int((word >> (63 - depth % 64)) & 1)
+}
+
+// Returns the lower half of the block for 0, and the upper half for 1.
+pub fn Prefix.half(self, bit: Bit) -> Prefix {
+  require @length < 128
+
+  added = u64(bit) << (63 - @length % 64)
+  if @length < 64 {
+    Prefix { high: @high | added, low: @low, length: @length + 1 }
+  } else {
+    Prefix { high: @high, low: @low | added, length: @length + 1 }
+  }
+}
