@@ -1,0 +1,73 @@
+import ./trees { Node }
+
+// 64.0.0.0/2 is USA, and the rest of IPv4 is EU.
+fn sample() -> List<u8> { encoding.encode(["EU", "USA"], [[1, 2], [3, 1]], [4, 0]) }
+
+// Corrects the checksum, as a forger would.
+fn resealed(bytes: [u8]) -> List<u8> {
+  body = bytes[..bytes.size - checksum_size]
+  concat([body, crc.crc64(0, body).le_bytes()])
+}
+
+// With one record, these nodes are a path of this many bits, whose top has the link `height + 1`.
+fn chain(height: Size) -> List<Node> { List.filled_by(height, i => [u32(i + 1), 0]) }
+
+test "a table's parts are read back" {
+  table = Table.open(sample())
+  expect table.bytes == sample()
+  expect table.records() == ["EU".bytes, "USA".bytes]
+  expect table.root(:v4) == 4 and table.root(:v6) == 0
+  expect table.child(4, 0) == 3 and table.child(3, 1) == 2
+}
+
+test "other files and other versions are told apart from damage" {
+  expect Table.open([]) fails :not_a_table
+  expect Table.open(copy "10.0.0.0/8 office".bytes) fails :not_a_table
+  expect Table.open(concat(["netlabl", [2]])) fails :unknown_version(2)
+  expect "{Damaged.unknown_version(2)}".contains("version 2")
+}
+
+test "a table that's cut short or extended is refused" {
+  bytes = sample()
+  for size in 7..bytes.size { expect Table.open(copy bytes[..size]) fails :wrong_size }
+  expect Table.open(bytes + [0]) fails :wrong_size
+}
+
+test "any flipped bit is noticed" {
+  for bit in 0..sample().size * 8 {
+    var bytes = sample()
+    bytes[bit / 8] ^= u8(1) << (bit % 8)
+    expect Table.open(bytes) fails _
+  }
+}
+
+test "huge counts are refused before anything is allocated for them" {
+  var bytes = sample()
+  bytes[8..each(12, 16, 23, 24)].fill(0xff)
+  expect Table.open(resealed(bytes)) fails :wrong_size
+}
+
+test "records have to be in place, in order and all different" {
+  expect Table.open(encoding.encode(["b", "a"], [], [1, 2])) fails :bad_records
+  expect Table.open(encoding.encode(["a", "a"], [], [1, 2])) fails :bad_records
+  expect Table.open(encoding.encode(["", "a"], [], [1, 2])) succeeds
+
+  // These offsets are (1, 2, 5), (0, 6, 5) and (0, 2, 4), in place of (0, 2, 5).
+  var bytes = sample()
+  bytes[27] = each(0b01_010_001, 0b01_110_000, 0b00_010_000)
+  expect Table.open(resealed(bytes)) fails :bad_records
+}
+
+test "a cycle, a stray link or an unmerged pair is refused" {
+  expect Table.open(encoding.encode(["a"], [[2, 1]], [2, 0])) fails :bad_tree
+  expect Table.open(encoding.encode(["a"], [[0, 3], [2, 1]], [3, 0])) fails :bad_tree
+  expect Table.open(encoding.encode(["a"], [[0, 1]], [2, 3])) fails :bad_tree
+  expect Table.open(encoding.encode(["a"], [[1, 1]], [2, 0])) fails :bad_tree
+}
+
+test "a path can't be longer than an address" {
+  expect Table.open(encoding.encode(["a"], chain(128), [33, 129])) succeeds
+  expect Table.open(encoding.encode(["a"], chain(128), [34, 129])) fails :bad_tree
+  expect Table.open(encoding.encode(["a"], chain(129), [33, 130])) fails :bad_tree
+  expect Table.open(encoding.encode(["a"], chain(300), [0, 301])) fails :bad_tree
+}
