@@ -1,3 +1,17 @@
 // A compact map from network address prefixes to records, such as a region or a provider.
 
 pub module
+
+import ./core/builders
+import ./core/tables
+import ./core/trees
+import ./core/packed
+
+pub type Width = packed.Width
+
+pub type Builder = builders.Builder
+pub type Table = tables.Table
+
+pub type Conflict = builders.Conflict
+pub type TooLarge = trees.TooLarge
+pub type Damaged = tables.Damaged

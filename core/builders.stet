@@ -1,0 +1,88 @@
+// Collects prefixes and their records, and turns them into a table.
+
+import addr { Net }
+import arrays
+import ./encoding
+import ./prefixes { Family }
+import ./tables { Table }
+import ./trees { Entry, Link, Node, TooLarge, Tree }
+
+// Collects prefixes in any order. The table's bytes depend only on which record each address has.
+pub type Builder {
+  // The entries for each Family. A record's link is one more than its position in `records`.
+  entries: [List<Entry>; 2],
+
+  records: Map<List<u8>, ()>,
+}
+
+// This prefix was added with different records. If there are several such, it's the lowest.
+pub data Conflict { prefix: Net }
+
+Conflict is Shown {
+  fn text(self) -> Text { "{@prefix} was given more than one record" }
+}
+
+pub fn Builder.new() -> Builder { Builder { entries: [[], []], records: Map() } }
+
+// Gives a record to each address of the prefix that no longer prefix contains. A record is any
+// bytes or text, even empty.
+pub fn Builder.add(edit self, prefix: Net, record: [u8]) fails TooLarge {
+  link = Link.of(@records.position_or_insert(record, ()) + 1) else fail TooLarge {}
+  family = prefixes.family_of(prefix.first)
+  @entries[Int(family)].push(Entry { prefix: prefixes.of_net(prefix), record: link })
+}
+
+// Fails if a prefix has two different records, since choosing one would make the order matter.
+pub fn Builder.build(take self) -> Table fails Conflict | TooLarge {
+  var tree = Tree.new(u32.of(@records.size) else fail TooLarge {})
+  var roots: Node = [trees.no_record; 2]
+  for family in Family.all {
+    var entries = replace(edit @entries[Int(family)], [])
+    trees.sort(edit entries)
+    refuse_conflicts(entries, family)
+    roots[Int(family)] = tree.fold(entries)
+  }
+
+  bytes = encode_used(@records, tree, roots)
+  Table.open(bytes) catch damage { panic("the builder wrote a bad table: {damage}") }
+}
+
+fn refuse_conflicts(sorted: [Entry], family: Family) fails Conflict {
+  for i in 1..sorted.size {
+    if sorted[i].prefix == sorted[i - 1].prefix and sorted[i].record != sorted[i - 1].record {
+      fail Conflict { prefix: sorted[i].prefix.to_net(family) }
+    }
+  }
+}
+
+// Leaves out the records that longer prefixes hide completely, and numbers the rest in sorted
+// order, so that the bytes keep no trace of how the prefixes were given.
+fn encode_used(records: Map<List<u8>, ()>, tree: Tree, roots: Node) -> List<u8> {
+  var is_used = List.filled(records.size + tree.nodes.size + 1, false)
+  for link in roots { is_used[link] = true }
+  for node in tree.nodes {
+    for link in node { is_used[link] = true }
+  }
+
+  var used = List<([u8], Int)>()
+  for position in 0..records.size {
+    if is_used[position + 1] { used.push((records.key_at(position), position + 1)) }
+  }
+
+  used.sort_by(((record, _)) => record)
+
+  // The nodes keep their order, and move down to close the gap.
+  dropped = records.size - used.size
+  var renumbered = List.filled(records.size + 1, trees.no_record)
+  for position, (_, link) in used { renumbered[link] = Link(position + 1) }
+
+  encoding.encode(
+    used.map(((record, _)) => record),
+    tree.nodes.map(node => renumber(node, renumbered, dropped)),
+    renumber(roots, renumbered, dropped),
+  )
+}
+
+fn renumber(node: Node, leaves: [Link], dropped: Size) -> Node {
+  arrays.map(node, link => if link < leaves.size { leaves[link] } else { Link(link - dropped) })
+}

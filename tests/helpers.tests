@@ -1,0 +1,22 @@
+import addr { Addr, Net }
+import netlabels { Builder, Table }
+
+pub data Given { prefix: Net, record: Text }
+
+pub fn net(text: Str) -> Net { addr.parse_net(text) else panic("not a network") }
+
+pub fn address(text: Str) -> Addr { addr.parse(text) else panic("not an address") }
+
+pub fn build(given: [Given]) -> Table {
+  var builder = Builder.new()
+  for each in given { builder.add(each.prefix, each.record) }
+  builder.build()
+}
+
+// Takes entries such as "10.0.0.0/8 office".
+pub fn table_of(lines: [Str]) -> Table {
+  build(lines.map(line => {
+    (prefix, record) = line.cut(' ')
+    Given { prefix: net(prefix), record: record else "" }
+  }))
+}
