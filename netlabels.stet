@@ -11,6 +11,7 @@ pub type Width = packed.Width
 
 pub type Builder = builders.Builder
 pub type Table = tables.Table
+pub type Found = tables.Found
 
 pub type Conflict = builders.Conflict
 pub type TooLarge = trees.TooLarge

@@ -21,12 +21,15 @@ pub fn family_of(address: Addr) -> Family {
   if address is :v4(_) { :v4 } else { :v6 }
 }
 
-pub fn of_net(net: Net) -> Prefix {
-  length = Length(net.prefix_length)
-  match net.first {
-    :v4(bits) => Prefix { high: u64(bits) << 32, low: 0, length }
-    :v6(high, low) => Prefix { high, low, length }
+pub fn of_address(address: Addr) -> Prefix {
+  match address {
+    :v4(bits) => Prefix { high: u64(bits) << 32, low: 0, length: 32 }
+    :v6(high, low) => Prefix { high, low, length: 128 }
   }
+}
+
+pub fn of_net(net: Net) -> Prefix {
+  Prefix { ..of_address(net.first), length: Length(net.prefix_length) }
 }
 
 pub fn Prefix.to_net(self, family: Family) -> Net {

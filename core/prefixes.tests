@@ -16,7 +16,7 @@ test "a block splits into its lower and upper halves" {
 
 test "following an address's bits passes through each network that it's in" (address: Addr) {
   family = family_of(address)
-  whole = of_net(try Net.new(address, family.address_bits))
+  whole = of_address(address)
   var prefix = everything
   for depth in 0..Int(family.address_bits) {
     expect prefix.to_net(family) == Net.new(address, depth)

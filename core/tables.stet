@@ -1,9 +1,11 @@
 // Reads a table in place, from the bytes that encoding.stet describes.
 
+import addr { Addr, Net }
 import crc
 import ./encoding { Layout, RecordsSize, checksum_size, header_size }
 import ./packed { Width }
 import ./prefixes { Bit, Family }
+import ./trees
 
 // A map from addresses to records, which never changes once it's built.
 pub type Table {
@@ -17,6 +19,11 @@ pub type Table {
   offsets_start: Size,
   records_start: Size,
 }
+
+// What a lookup finds. The record is a slice of the table's bytes, or none if no prefix contains
+// the address. The block is the widest around the address in which every address gets that same
+// answer.
+pub data Found { record: [u8]?, block: Net }
 
 // Why some bytes couldn't be opened as a table.
 pub type Damaged =
@@ -99,6 +106,21 @@ fn Table.check_tree(self) fails Damaged {
   for family in Family.all {
     height = heights.get(@root(family)) else fail :bad_tree
     if height > family.address_bits { fail :bad_tree }
+  }
+}
+
+// Finds the record of the longest prefix that contains the address.
+pub fn Table.lookup(self, address: Addr) -> Found {
+  path = prefixes.of_address(address)
+  var link = @root(prefixes.family_of(address)), depth = 0
+  while not @is_leaf(link) {
+    link = @child(link, path.bit(depth))
+    depth += 1
+  }
+
+  Found {
+    record: if link == trees.no_record { none } else { @record(link) },
+    block: Net.new(address, depth) else panic("open checked the tree's height"),
   }
 }
 

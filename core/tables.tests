@@ -71,3 +71,13 @@ test "a path can't be longer than an address" {
   expect Table.open(encoding.encode(["a"], chain(129), [33, 130])) fails :bad_tree
   expect Table.open(encoding.encode(["a"], chain(300), [0, 301])) fails :bad_tree
 }
+
+test "a forged table is either refused or safe to search" (changes: List<(u8, u8)>, address: Addr) {
+  var bytes = encoding.encode(["EU", "USA"], [[1, 2], [3, 1], [4, 0], [3, 5]], [5, 6])
+  for (at, byte) in changes.first_items(2) {
+    bytes[header_size + at % (bytes.size - header_size - checksum_size)] = byte
+  }
+
+  table = Table.open(resealed(bytes)) catch _ { return }
+  expect table.lookup(address).block.contains_exact(address)
+}

@@ -1,0 +1,53 @@
+import addr { Addr }
+import netlabels { Table }
+import random
+import ./helpers { address, build, table_of }
+import ./model
+
+fn answer(table: Table, visitor: Str) -> Text {
+  found = table.lookup(address(visitor))
+  "{found.record?.utf8_lossy() else "nothing"} in {found.block}"
+}
+
+test "the longest prefix decides, and the block stops short of other records" {
+  table = table_of(["10.1.0.0/16 lab", "10.0.0.0/8 office", "10.1.2.3/32 printer"])
+  expect answer(table, "10.200.0.1") == "office in 10.128.0.0/9"
+  expect answer(table, "10.1.2.2") == "lab in 10.1.2.2/32"
+  expect answer(table, "10.1.2.3") == "printer in 10.1.2.3/32"
+  expect answer(table, "11.0.0.0") == "nothing in 11.0.0.0/8"
+  expect answer(table, "a01:203::") == "nothing in ::/0"
+}
+
+test "a block can be wider than any prefix that was given" {
+  table = table_of(["2001:db8::/33 eu", "2001:db8:8000::/33 eu", "2001:db9::/32 eu"])
+  expect answer(table, "2001:db8::1") == "eu in 2001:db8::/31"
+}
+
+test "an empty record isn't the same as none" {
+  table = table_of(["0.0.0.0/1 "])
+  expect answer(table, "1.1.1.1") == " in 0.0.0.0/1"
+  expect answer(table, "200.1.1.1") == "nothing in 128.0.0.0/1"
+}
+
+test "each address gets its longest prefix's record, and the widest uniform block" (seed: u64) {
+  given = model.draw(seed)
+  survey = model.survey(given)
+  table = Table.open(build(given).bytes)
+  for visitor in model.edges(given.map(each => each.prefix)) {
+    expected = model.record_of(given, visitor)
+    found = table.lookup(visitor)
+    expect found.record?.utf8_lossy() == expected
+    expect found.block.contains(visitor)
+    expect survey.all_in(found.block, record => record == expected)
+    if model.widened(found.block) is some(wider) {
+      expect not survey.all_in(wider, record => record == expected)
+    }
+  }
+}
+
+test "the order of the prefixes doesn't change a byte" (seed: u64) {
+  var given = model.draw(seed), rng = random.new(seed)
+  bytes = build(given).bytes
+  rng.shuffle(edit given)
+  expect build(given).bytes == bytes
+}
