@@ -3,6 +3,7 @@
 pub module
 
 import ./core/builders
+import ./core/listing
 import ./core/tables
 import ./core/trees
 import ./core/packed
@@ -12,6 +13,7 @@ pub type Width = packed.Width
 pub type Builder = builders.Builder
 pub type Table = tables.Table
 pub type Found = tables.Found
+pub type Blocks = listing.Blocks
 
 pub type Conflict = builders.Conflict
 pub type TooLarge = trees.TooLarge

@@ -3,6 +3,7 @@
 import addr { Addr, Net }
 import crc
 import ./encoding { Layout, RecordsSize, checksum_size, header_size }
+import ./listing { Blocks }
 import ./packed { Width }
 import ./prefixes { Bit, Family }
 import ./trees
@@ -122,6 +123,22 @@ pub fn Table.lookup(self, address: Addr) -> Found {
     record: if link == trees.no_record { none } else { @record(link) },
     block: Net.new(address, depth) else panic("open checked the tree's height"),
   }
+}
+
+// Lists the fewest blocks that cover just the addresses that have this record. It first makes one
+// pass over the whole table.
+pub fn Table.blocks(self, label: [u8]) -> Blocks {
+  from self
+
+  @blocks_where(record => record == label)
+}
+
+// Does the same for a label that several records share, such as a region with many providers.
+// Neighboring blocks are joined even if their records differ. It tests each record once.
+pub fn Table.blocks_where(self, has_label: fn([u8]) -> Bool) -> Blocks {
+  from self
+
+  Blocks.new(self, has_label)
 }
 
 // Returns each record that some address has, once, in the order of their bytes.

@@ -1,0 +1,60 @@
+import addr { Net }
+import netlabels { Blocks }
+import ./helpers { Given, build, table_of }
+import ./model
+
+fn shown(take blocks: Blocks) -> Text { (take blocks).map(block => "{block}").join(" ") }
+
+test "a label's blocks go around a hole, and are joined where they can be" {
+  table = table_of(["10.0.0.0/8 a", "10.64.0.0/10 b", "12.0.0.0/8 a", "13.0.0.0/8 a", "::/1 a"])
+  expect shown(table.blocks("a")) == "10.0.0.0/10 10.128.0.0/9 12.0.0.0/7 ::/1"
+  expect shown(table.blocks("b")) == "10.64.0.0/10"
+}
+
+test "a label that nothing has gets no blocks" {
+  table = table_of(["10.0.0.0/8 ab"])
+  expect shown(table.blocks(each("", "a", "abc"))) == ""
+  expect shown(table_of([]).blocks_where(_ => true)) == ""
+}
+
+test "blocks are joined across the records that share a label" {
+  table = table_of(["10.0.0.0/9 eu acme", "10.128.0.0/9 eu bolt", "11.0.0.0/8 us acme"])
+  expect shown(table.blocks_where(record => record.starts_with("eu "))) == "10.0.0.0/8"
+  expect shown(table.blocks_where(record => record.ends_with(" acme"))) == "10.0.0.0/9 11.0.0.0/8"
+  expect shown(table.blocks_where(_ => true)) == "10.0.0.0/7"
+}
+
+test "a hole of one address takes a block at every length" {
+  table = table_of(["0.0.0.0/0 a", "1.2.3.4/32 b", "::/0 a", "2001:db8::1/128 b"])
+  expect table.blocks("a").count() == 32 + 128
+}
+
+fn expect_fewest_blocks(given: [Given], blocks: [Net], labeled: [Text]) {
+  // Each address with the label is in one block, and any other is in none.
+  for visitor in model.edges(given.map(each => each.prefix) + blocks) {
+    has_label = model.record_of(given, visitor) is some(record) and labeled.has(record)
+    expect blocks.count(block => block.contains(visitor)) == Int(has_label)
+  }
+
+  // Two blocks are either nested or apart, so if none can be widened, no cover has fewer.
+  survey = model.survey(given)
+  for wider in blocks.filter_map(block => model.widened(block)) {
+    expect not survey.all_in(wider, found => found is some(record) and labeled.has(record))
+  }
+
+  for i in 1..blocks.size { expect blocks[i - 1].last().is_before(blocks[i].first) }
+}
+
+test "a record's blocks cover just its addresses, and no fewer would do" (seed: u64) {
+  given = model.draw(seed)
+  table = build(given)
+  for label in model.records {
+    expect_fewest_blocks(given, table.blocks(label).list(), [label])
+  }
+}
+
+test "so do the blocks of a label that two records share" (seed: u64) {
+  given = model.draw(seed)
+  blocks = build(given).blocks_where(record => record.starts_with("eu")).list()
+  expect_fewest_blocks(given, blocks, ["eu", "eu west"])
+}
