@@ -28,8 +28,14 @@ pub fn Builder.new() -> Builder { Builder { entries: [[], []], records: Map() } 
 // bytes or text, even empty.
 pub fn Builder.add(edit self, prefix: Net, record: [u8]) fails TooLarge {
   link = Link.of(@records.position_or_insert(record, ()) + 1) else fail TooLarge {}
-  family = prefixes.family_of(prefix.first)
-  @entries[Int(family)].push(Entry { prefix: prefixes.of_net(prefix), record: link })
+  net = prefixes.unmapped(prefix)
+  path = prefixes.of_net(net)
+  edit entries = @entries[Int(prefixes.family_of(net.first))]
+  entries.push(Entry { prefix: path, record: link })
+
+  // No lookup enters the mapped range of the IPv6 tree. Making it a copy of its sibling keeps it
+  // from splitting the blocks around it.
+  if path.mapped_twin() is some(twin) { entries.push(Entry { prefix: twin, record: link }) }
 }
 
 // Fails if a prefix has two different records, since choosing one would make the order matter.

@@ -43,6 +43,7 @@ pub fn Blocks.new(table: Table, has_label: fn([u8]) -> Bool) -> Blocks {
 pub Blocks is Iterator {
   fn next(edit self) -> Net? {
     while @pending.pop() is some(Subtree { family, prefix, link }) {
+      if prefix == prefixes.mapped_range { continue }
       match @coverage[link] {
         :empty => {}
         :full => return prefix.to_net(family)

@@ -17,6 +17,16 @@ pub data Prefix { high: u64, low: u64, length: Length }
 // The prefix of no bits, which every address of a family has.
 pub const everything = Prefix { high: 0, low: 0, length: 0 }
 
+// This is ::ffff:0:0/96, whose addresses are IPv4 ones in IPv6 form. They're kept in the IPv4 tree.
+pub const mapped_range = Prefix { high: 0, low: 0xffff << 32, length: 96 }
+
+// Converts a network inside the mapped range to IPv4, and returns any other as it is.
+pub fn unmapped(net: Net) -> Net {
+  first = net.first.unmapped()
+  if first == net.first { return net }
+  Net.new(first, net.prefix_length - mapped_range.length) else panic("its ffff is in the prefix")
+}
+
 pub fn family_of(address: Addr) -> Family {
   if address is :v4(_) { :v4 } else { :v6 }
 }
@@ -41,6 +51,12 @@ pub fn Prefix.to_net(self, family: Family) -> Net {
   }
 
   Net.new(first, @length) else never
+}
+
+// If this prefix is inside ::fffe:0:0/96, returns the same place in its sibling, the mapped range.
+pub fn Prefix.mapped_twin(self) -> Prefix? {
+  if @high != 0 or @low >> 32 != 0xfffe or @length < mapped_range.length { return none }
+  Prefix { ..self, low: @low | mapped_range.low }
 }
 
 // Returns the bit that chooses the branch at this depth of the tree.

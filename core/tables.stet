@@ -111,7 +111,9 @@ fn Table.check_tree(self) fails Damaged {
 }
 
 // Finds the record of the longest prefix that contains the address.
-pub fn Table.lookup(self, address: Addr) -> Found {
+// ::ffff:192.0.2.1 counts as 192.0.2.1, and gets an IPv4 block.
+pub fn Table.lookup(self, visitor: Addr) -> Found {
+  address = visitor.unmapped()
   path = prefixes.of_address(address)
   var link = @root(prefixes.family_of(address)), depth = 0
   while not @is_leaf(link) {

@@ -79,7 +79,7 @@ test "a forged table is either refused or safe to search" (changes: List<(u8, u8
   }
 
   table = Table.open(resealed(bytes)) catch _ { return }
-  expect table.lookup(address).block.contains_exact(address)
+  expect table.lookup(address).block.contains(address)
   for block in table.blocks("EU") { expect table.lookup(block.first).record == "EU".bytes }
 }
 

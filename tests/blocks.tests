@@ -29,6 +29,12 @@ test "a hole of one address takes a block at every length" {
   expect table.blocks("a").count() == 32 + 128
 }
 
+test "no block is inside the mapped range, where it would stand for IPv4 addresses" {
+  table = table_of(["::fffc:0:0/94 a", "::fffe:0:0/97 b"])
+  expect shown(table.blocks("a")) == "::fffc:0:0/95 ::fffe:8000:0/97"
+  expect shown(table.blocks("b")) == "::fffe:0:0/97"
+}
+
 fn expect_fewest_blocks(given: [Given], blocks: [Net], labeled: [Text]) {
   // Each address with the label is in one block, and any other is in none.
   for visitor in model.edges(given.map(each => each.prefix) + blocks) {

@@ -25,6 +25,11 @@ test "a prefix with two records is refused, and the same one is named in any ord
   expect "{expected}" == "9.0.0.0/8 was given more than one record"
 }
 
+test "an IPv4 prefix conflicts with its own IPv6 form" {
+  expect table_of(["10.0.0.0/8 a", "::ffff:10.0.0.0/104 b"]) fails Conflict(conflict)
+    and conflict.prefix == net("10.0.0.0/8")
+}
+
 test "the same bits in the two families aren't a conflict, and share their nodes" {
   expect table_of(["0.0.0.0/0 a", "::/0 b"]).node_count == 0
   expect table_of(["10.0.0.0/8 a", "a00::/8 a"]).node_count == 8

@@ -29,6 +29,14 @@ test "an empty record isn't the same as none" {
   expect answer(table, "200.1.1.1") == "nothing in 128.0.0.0/1"
 }
 
+test "an IPv4 address is the same visitor in IPv6 form, and so is a prefix" {
+  table = table_of(["10.0.0.0/8 office", "::ffff:10.1.0.0/112 lab", "::/0 other"])
+  expect answer(table, "::ffff:10.200.0.1") == "office in 10.128.0.0/9"
+  expect answer(table, "10.1.0.1") == "lab in 10.1.0.0/16"
+  expect answer(table, "::ffff:200.0.0.1") == "nothing in 128.0.0.0/1"
+  expect answer(table, "::1") == "other in ::/0"
+}
+
 test "each address gets its longest prefix's record, and the widest uniform block" (seed: u64) {
   given = model.draw(seed)
   survey = model.survey(given)

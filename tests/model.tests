@@ -6,15 +6,24 @@ import ./helpers { Given, address, net }
 
 pub fn record_of(given: [Given], visitor: Addr) -> Text? {
   matching = given.filter(each => each.prefix.contains(visitor))
-  matching.max_by(each => each.prefix.prefix_length)?.record
+  matching.min_by(each => host_bits(each.prefix))?.record
 }
 
-// Returns the addresses on both sides of each end of each block, and the ends of both families.
+fn host_bits(prefix: Net) -> Int {
+  (if prefix.first is :v4(_) { 32 } else { 128 }) - prefix.prefix_length
+}
+
+fn is_same_block(a: Net, b: Net) -> Bool {
+  a.first.unmapped() == b.first.unmapped() and host_bits(a) == host_bits(b)
+}
+
+// Returns the addresses on both sides of each end of each block, and the ends of both families
+// and of the range of IPv4 addresses in IPv6 form.
 // Whether an address is in one of the blocks can only change there, so they stand for all
 // addresses.
 pub fn edges(blocks: [Net]) -> List<Addr> {
   var found = Set<Addr>()
-  for block in blocks + [net("0.0.0.0/0"), net("::/0")] {
+  for block in blocks + [net("0.0.0.0/0"), net("::/0"), net("::ffff:0:0/96")] {
     for edge in [block.first.previous(), block.first, block.last(), block.last().next()] {
       if edge is some(neighbor) { found.add(neighbor) }
     }
@@ -41,12 +50,14 @@ pub fn Survey.all_in(self, block: Net, passes: fn(Text?) -> Bool) -> Bool {
 pub fn widened(block: Net) -> Net? { Net.new(block.first, block.prefix_length - 1) }
 
 // Prefixes are drawn from the four levels below one of these, so that they often nest and meet.
-// These are at the ends of each family, and where an address crosses from one word to the next.
+// These are at the ends of each family, where an address crosses from one word to the next, and
+// around the IPv4-mapped range.
 const neighborhoods: List<Text> = [
   "0.0.0.0/0",
   "10.4.0.0/14",
   "255.255.255.240/28",
   "::/0",
+  "::fffc:0:0/94",
   "a04::/14",
   "2001:db8:0:4::/62",
   "ffff:ffff:ffff:ffff:ffff:ffff:ffff:fff0/124",
@@ -65,7 +76,7 @@ pub fn draw(seed: u64) -> List<Given> {
       prefix = Net.new(inside, prefix.prefix_length + 1) else panic("there are four levels below")
     }
 
-    if given.all(each => each.prefix != prefix) {
+    if not given.any(each => is_same_block(each.prefix, prefix)) {
       given.push(Given { prefix, record: records[rng.below(records.size)] })
     }
   }
