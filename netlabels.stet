@@ -3,17 +3,16 @@
 pub module
 
 import ./core/builders
+import ./core/encoding
 import ./core/listing
 import ./core/tables
 import ./core/trees
-import ./core/packed
-
-pub type Width = packed.Width
 
 pub type Builder = builders.Builder
 pub type Table = tables.Table
 pub type Found = tables.Found
 pub type Blocks = listing.Blocks
+pub type LinkWidth = encoding.LinkWidth
 
 pub type Conflict = builders.Conflict
 pub type TooLarge = trees.TooLarge

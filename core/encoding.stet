@@ -25,14 +25,15 @@ pub const checksum_size = 8
 // No machine can address this much memory.
 pub type RecordsSize = Int where 0 <= it < 1 << packed.max_width
 
+pub type LinkWidth = Int where 0 <= it <= 32
+
 // The counts in the header, which decide where everything else is.
 pub data Layout { record_count: u32, node_count: u32, records_size: RecordsSize }
+  where Int(record_count) + node_count < 1 << 32
 
 pub fn Layout.link_count(self) -> Size { 2 * Int(@node_count) + 2 }
 
-pub fn Layout.link_width(self) -> packed.Width {
-  packed.width_for(Int(@record_count) + @node_count)
-}
+pub fn Layout.link_width(self) -> LinkWidth { packed.width_for(Int(@record_count) + @node_count) }
 
 pub fn Layout.offset_count(self) -> Size { Int(@record_count) + 1 }
 

@@ -3,11 +3,12 @@
 import addr { Net }
 import ./prefixes { Family, Prefix }
 import ./tables { Table }
+import ./trees { Link }
 
 // How many of the addresses under a link have the label.
 type Coverage = empty | full | partial
 
-type Subtree { family: Family, prefix: Prefix, link: Int }
+type Subtree { family: Family, prefix: Prefix, link: Link }
 
 // The blocks of a label, in address order with IPv4 first. They're found one at a time, since
 // shared subtrees let a small table stand for more blocks than would fit in memory.
@@ -22,12 +23,13 @@ pub fn Blocks.new(table: Table, has_label: fn([u8]) -> Bool) -> Blocks {
 
   var coverage: List<Coverage> = [:empty]
   coverage.reserve(table.record_count + table.node_count)
-  for link in 1..=table.record_count {
-    coverage.push(if has_label(table.record(link)) { :full } else { :empty })
+  for record in table.records() {
+    coverage.push(if has_label(record) { :full } else { :empty })
   }
 
   // Children come before their parents, so one pass is enough.
-  for node in table.record_count + 1..=table.record_count + table.node_count {
+  for _ in 0..table.node_count {
+    node = Link(coverage.size)
     lower = coverage[table.child(node, 0)]
     upper = coverage[table.child(node, 1)]
     coverage.push(if lower == upper { lower } else { :partial })

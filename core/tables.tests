@@ -1,3 +1,5 @@
+import ../tests/helpers
+import ../tests/model
 import ./trees { Node }
 
 // 64.0.0.0/2 is USA, and the rest of IPv4 is EU.
@@ -89,4 +91,15 @@ test "the first blocks come at once, even if there are 2^127 of them" {
   table = Table.open(encoding.encode(["even"], nodes, [0, 129]))
   expect table.blocks("even").get(3) == addr.parse_net("::6/128")
   expect table.blocks("odd").first() is none
+}
+
+// Tables as small as these get few shortcuts or none, unless they're asked for.
+test "shortcuts don't change any answer" (seed: u64, bits: u8) {
+  given = model.draw(seed)
+  var plain = helpers.build(given), fast = helpers.build(given)
+  plain.add_shortcuts(0)
+  fast.add_shortcuts(bits % 17)
+  for visitor in model.edges(given.map(each => each.prefix)) {
+    expect fast.lookup(visitor) == plain.lookup(visitor)
+  }
 }
