@@ -1,7 +1,6 @@
 // Collects prefixes and their records, and turns them into a table.
 
 import addr { Net }
-import arrays
 import ./encoding
 import ./prefixes { Family }
 import ./tables { Table }
@@ -84,11 +83,15 @@ fn encode_used(records: Map<List<u8>, ()>, tree: Tree, roots: Node) -> List<u8> 
 
   encoding.encode(
     used.map(((record, _)) => record),
-    tree.nodes.map(node => renumber(node, renumbered, dropped)),
-    renumber(roots, renumbered, dropped),
+    tree.nodes.map(node => renumber_both(node, renumbered, dropped)),
+    renumber_both(roots, renumbered, dropped),
   )
 }
 
-fn renumber(node: Node, leaves: [Link], dropped: Size) -> Node {
-  arrays.map(node, link => if link < leaves.size { leaves[link] } else { Link(link - dropped) })
+fn renumber_both(node: Node, leaves: [Link], dropped: Size) -> Node {
+  [renumber(node[0], leaves, dropped), renumber(node[1], leaves, dropped)]
+}
+
+fn renumber(link: Link, leaves: [Link], dropped: Size) -> Link {
+  if link < leaves.size { leaves[link] } else { Link(link - dropped) }
 }
