@@ -3,8 +3,8 @@
 pub module
 
 import ./core/builders
-import ./core/encoding
 import ./core/listing
+import ./core/sections
 import ./core/tables
 import ./core/trees
 
@@ -12,8 +12,7 @@ pub type Builder = builders.Builder
 pub type Table = tables.Table
 pub type Found = tables.Found
 pub type Blocks = listing.Blocks
-pub type LinkWidth = encoding.LinkWidth
 
 pub type Conflict = builders.Conflict
 pub type TooLarge = trees.TooLarge
-pub type Damaged = tables.Damaged
+pub type Damaged = sections.Damaged

@@ -2,7 +2,7 @@
 
 import addr { Net }
 import ./prefixes { Family, Prefix }
-import ./tables { Table }
+import ./sections { Sections }
 import ./trees { Link }
 
 // How many of the addresses under a link have the label.
@@ -13,33 +13,33 @@ type Subtree { family: Family, prefix: Prefix, link: Link }
 // The blocks of a label, in address order with IPv4 first. They're found one at a time, since
 // shared subtrees let a small table stand for more blocks than would fit in memory.
 pub type Blocks {
-  table: read Table,
+  stored: read Sections,
   coverage: List<Coverage>,  // For each link.
   pending: List<Subtree>,    // The last is the next to visit.
 }
 
-pub fn Blocks.new(table: Table, has_label: fn([u8]) -> Bool) -> Blocks {
-  from table
+pub fn start(stored: Sections, has_label: fn([u8]) -> Bool) -> Blocks {
+  from stored
 
   var coverage: List<Coverage> = [:empty]
-  coverage.reserve(table.record_count + table.node_count)
-  for record in table.records() {
-    coverage.push(if has_label(record) { :full } else { :empty })
+  coverage.reserve(stored.last_link())
+  for i in 0..stored.record_count {
+    coverage.push(if has_label(stored.record(Link(i + 1))) { :full } else { :empty })
   }
 
   // Children come before their parents, so one pass is enough.
-  for _ in 0..table.node_count {
+  for _ in 0..stored.node_count {
     node = Link(coverage.size)
-    lower = coverage[table.child(node, 0)]
-    upper = coverage[table.child(node, 1)]
+    lower = coverage[stored.child(node, 0)]
+    upper = coverage[stored.child(node, 1)]
     coverage.push(if lower == upper { lower } else { :partial })
   }
 
   pending = Family.all.reversed().map(family => {
-    Subtree { family, prefix: prefixes.everything, link: table.root(family) }
+    Subtree { family, prefix: prefixes.everything, link: stored.root(family) }
   })
 
-  Blocks { table, coverage, pending }
+  Blocks { stored, coverage, pending }
 }
 
 pub Blocks is Iterator {
@@ -50,7 +50,11 @@ pub Blocks is Iterator {
         :empty => {}
         :full => return prefix.to_net(family)
         :partial => for bit in reverse 0..2 {
-          @pending.push(Subtree { family, prefix: prefix.half(bit), link: @table.child(link, bit) })
+          @pending.push(Subtree {
+            family,
+            prefix: prefix.half(bit),
+            link: @stored.child(link, bit),
+          })
         }
       }
     }

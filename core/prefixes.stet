@@ -67,6 +67,13 @@ pub fn Prefix.bit(self, depth: Int) -> Bit {
   Int((word >> (63 - depth % 64)) & 1)
 }
 
+// Returns the path's first few bits as a number.
+pub fn Prefix.top_bits(self, count: Int) -> Int {
+  require 0 <= count <= 32
+
+  Int(@high >> 32) >> (32 - count)
+}
+
 // Returns the lower half of the block for 0, and the upper half for 1.
 pub fn Prefix.half(self, bit: Bit) -> Prefix {
   require @length < 128

@@ -1,5 +1,7 @@
+import crc
 import ../tests/helpers
 import ../tests/model
+import ./encoding { checksum_size, header_size }
 import ./trees { Node }
 
 // 64.0.0.0/2 is USA, and the rest of IPv4 is EU.
@@ -16,10 +18,10 @@ fn chain(height: Size) -> List<Node> { List.filled_by(height, i => [u32(i + 1), 
 
 test "a table's parts are read back" {
   table = Table.open(sample())
-  expect table.bytes == sample()
+  expect table.bytes() == sample()
   expect table.records() == ["EU".bytes, "USA".bytes]
-  expect table.root(:v4) == 4 and table.root(:v6) == 0
-  expect table.child(4, 0) == 3 and table.child(3, 1) == 2
+  expect table.stored.root(:v4) == 4 and table.stored.root(:v6) == 0
+  expect table.stored.child(4, 0) == 3 and table.stored.child(3, 1) == 2
 }
 
 test "other files and other versions are told apart from damage" {
@@ -96,9 +98,9 @@ test "the first blocks come at once, even if there are 2^127 of them" {
 // Tables as small as these get few shortcuts or none, unless they're asked for.
 test "shortcuts don't change any answer" (seed: u64, bits: u8) {
   given = model.draw(seed)
-  var plain = helpers.build(given), fast = helpers.build(given)
-  plain.add_shortcuts(0)
-  fast.add_shortcuts(bits % 17)
+  stored = helpers.build(given).stored
+  plain = with_shortcuts(stored, 0)
+  fast = with_shortcuts(stored, bits % 17)
   for visitor in model.edges(given.map(each => each.prefix)) {
     expect fast.lookup(visitor) == plain.lookup(visitor)
   }

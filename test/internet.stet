@@ -104,13 +104,15 @@ fn main() {
   var start = Clock.monotonic()
   built = build(routes)
   Console.print("building from {routes.size} prefixes: {Clock.monotonic() - start}")
-  Console.print("{built.bytes.size} bytes, {built.node_count} nodes, {built.link_width}-bit links")
+  Console.print(
+    "{built.bytes().size} bytes, {built.node_count()} nodes, {built.link_width()}-bit links"
+  )
 
-  saved = copy built.bytes
+  saved = copy built.bytes()
   start = Clock.monotonic()
   table = Table.open(saved)
   Console.print("opening: {Clock.monotonic() - start}")
-  check(build(routes.reversed()).bytes == built.bytes, "bytes in another order")
+  check(build(routes.reversed()).bytes() == built.bytes(), "bytes in another order")
 
   var plain = addr.Table<Text>.new()
   for route in routes { _ = plain.put(route.prefix, route.record) }

@@ -3,18 +3,18 @@ import ./helpers { net, table_of }
 
 test "tables that mean the same have the same bytes" {
   table = table_of(["10.0.0.0/8 b", "10.128.0.0/9 a", "2001:db8::/32 c"])
-  expect table_of(["2001:db8::/32 c", "10.128.0.0/9 a", "10.0.0.0/8 b"]).bytes == table.bytes
-  expect table_of(["10.0.0.0/9 b", "10.0.0.0/8 a", "2001:db8::/32 c"]).bytes == table.bytes
+  expect table_of(["2001:db8::/32 c", "10.128.0.0/9 a", "10.0.0.0/8 b"]).bytes() == table.bytes()
+  expect table_of(["10.0.0.0/9 b", "10.0.0.0/8 a", "2001:db8::/32 c"]).bytes() == table.bytes()
 }
 
 test "a record that no address has is left out" {
   table = table_of(["10.0.0.0/8 hidden", "10.0.0.0/9 b", "10.128.0.0/9 a"])
   expect table.records() == ["a".bytes, "b".bytes]
-  expect table.bytes == table_of(["10.0.0.0/9 b", "10.128.0.0/9 a"]).bytes
+  expect table.bytes() == table_of(["10.0.0.0/9 b", "10.128.0.0/9 a"]).bytes()
 }
 
 test "a prefix may be repeated with the same record" {
-  expect table_of(["10.0.0.0/8 a", "10.0.0.0/8 a"]).bytes == table_of(["10.0.0.0/8 a"]).bytes
+  expect table_of(["10.0.0.0/8 a", "10.0.0.0/8 a"]).bytes() == table_of(["10.0.0.0/8 a"]).bytes()
 }
 
 test "a prefix with two records is refused, and the same one is named in any order" {
@@ -31,18 +31,18 @@ test "an IPv4 prefix conflicts with its own IPv6 form" {
 }
 
 test "the same bits in the two families aren't a conflict, and share their nodes" {
-  expect table_of(["0.0.0.0/0 a", "::/0 b"]).node_count == 0
-  expect table_of(["10.0.0.0/8 a", "a00::/8 a"]).node_count == 8
+  expect table_of(["0.0.0.0/0 a", "::/0 b"]).node_count() == 0
+  expect table_of(["10.0.0.0/8 a", "a00::/8 a"]).node_count() == 8
 }
 
 test "a pattern that repeats in every block is stored once" {
   var builder = Builder.new()
   for n in 0..256 { builder.add(net("10.{n}.0.1/32"), "gateway") }
   table = builder.build()
-  expect table.node_count == 32 and table.link_width == 6
+  expect table.node_count() == 32 and table.link_width() == 6
 }
 
 test "an empty table can be saved and opened" {
-  table = Table.open(Builder.new().build().bytes)
-  expect table.record_count == 0 and table.node_count == 0 and table.link_width == 0
+  table = Table.open(Builder.new().build().bytes())
+  expect table.records().is_empty() and table.node_count() == 0 and table.link_width() == 0
 }

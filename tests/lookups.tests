@@ -40,7 +40,7 @@ test "an IPv4 address is the same visitor in IPv6 form, and so is a prefix" {
 test "each address gets its longest prefix's record, and the widest uniform block" (seed: u64) {
   given = model.draw(seed)
   survey = model.survey(given)
-  table = Table.open(build(given).bytes)
+  table = Table.open(build(given).bytes())
   for visitor in model.edges(given.map(each => each.prefix)) {
     expected = model.record_of(given, visitor)
     found = table.lookup(visitor)
@@ -55,7 +55,7 @@ test "each address gets its longest prefix's record, and the widest uniform bloc
 
 test "the order of the prefixes doesn't change a byte" (seed: u64) {
   var given = model.draw(seed), rng = random.new(seed)
-  bytes = build(given).bytes
+  bytes = copy build(given).bytes()
   rng.shuffle(edit given)
-  expect build(given).bytes == bytes
+  expect build(given).bytes() == bytes
 }

@@ -1,0 +1,102 @@
+// Reads links and records in place, from the bytes that encoding.stet describes.
+
+import crc
+import ./encoding { Layout, LinkWidth, RecordsSize, checksum_size, header_size }
+import ./packed { Width }
+import ./prefixes { Bit, Family }
+import ./trees { Link }
+
+// A table's bytes, and where each of its sections is. What's in them hasn't been checked.
+pub type Sections {
+  pub readonly bytes: List<u8>,
+  pub readonly record_count: u32,
+  pub readonly node_count: u32,
+  pub readonly link_width: LinkWidth,
+  pub readonly records_size: RecordsSize,
+  offset_width: Width,
+  offsets_start: Size,
+  records_start: Size,
+}
+
+// Why some bytes couldn't be opened as a table.
+pub type Damaged =
+  | not_a_table
+  | unknown_version(u8)
+  | wrong_size
+  | bad_checksum
+  | bad_records
+  | bad_tree
+
+Damaged is Shown {
+  fn text(self) -> Text {
+    match self {
+      :not_a_table => "this isn't a table of address labels"
+      :unknown_version(version) =>
+        "the table is in version {version} of the format, which is unknown"
+      :wrong_size => "the table is cut short, or has extra bytes"
+      :bad_checksum => "the table doesn't match its checksum"
+      :bad_records => "the table's records are out of place or out of order"
+      :bad_tree => "the table's tree is malformed"
+    }
+  }
+}
+
+// Checks the header, the size and the checksum.
+pub fn Sections.locate(take bytes: List<u8>) -> Sections fails Damaged {
+  layout = read_header(bytes)
+  if layout.size() != bytes.size { fail :wrong_size }
+  end = bytes.size - checksum_size
+  if crc.crc64(0, bytes[..end]) != bytes.load_le64(end) { fail :bad_checksum }
+
+  Sections {
+    bytes,
+    record_count: layout.record_count,
+    node_count: layout.node_count,
+    link_width: layout.link_width(),
+    records_size: layout.records_size,
+    offset_width: layout.offset_width(),
+    offsets_start: layout.offsets_start(),
+    records_start: layout.records_start(),
+  }
+}
+
+fn read_header(bytes: [u8]) -> Layout fails Damaged {
+  if not bytes.starts_with(encoding.magic) { fail :not_a_table }
+  version = bytes.get(7) else fail :wrong_size
+  if version != encoding.version { fail :unknown_version(version) }
+  if bytes.size < header_size { fail :wrong_size }
+  records_size = RecordsSize.of(bytes.load_le64(16)) else fail :wrong_size
+  record_count = bytes.load_le32(8)
+  node_count = bytes.load_le32(12)
+  if record_count.checked_add(node_count) is none { fail :wrong_size }
+  Layout { record_count, node_count, records_size }
+}
+
+pub fn Sections.last_link(self) -> Link { @record_count + @node_count }
+
+pub fn Sections.is_leaf(self, link: Link) -> Bool { link <= @record_count }
+
+pub fn Sections.root(self, family: Family) -> Link { @link(2 * Int(@node_count) + Int(family)) }
+
+pub fn Sections.child(self, node: Link, bit: Bit) -> Link {
+  @link(2 * (Int(node) - @record_count - 1) + bit)
+}
+
+fn Sections.link(self, index: Size) -> Link {
+  Link(packed.read_at(@bytes, header_size, @link_width, index))
+}
+
+// Returns where the record with this link ends and the next begins, from the start of the first.
+pub fn Sections.offset(self, link: Link) -> Int {
+  packed.read_at(@bytes, @offsets_start, @offset_width, link)
+}
+
+pub fn Sections.record(self, link: Link) -> [u8] {
+  @bytes[@records_start + @offset(link - 1)..@records_start + @offset(link)]
+}
+
+// A node's subtree is mostly stored just before it, so its cache misses can all overlap.
+pub fn Sections.prefetch_below(self, node: Link) {
+  end = header_size + (Int(node) - @record_count) * @link_width / 4
+  for line in 1..=8 { @bytes.prefetch(end - 64 * line) }
+}
