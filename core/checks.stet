@@ -7,11 +7,16 @@ import ./trees { Link }
 
 // Records in strict order are all different. A repeated one could split a uniform block in two.
 pub fn check_records(stored: Sections) fails Damaged {
+  claim never panics
+  claim if succeeds { has_sound_records(stored) }
+
   if stored.offset(0) != 0 or stored.offset(stored.record_count) != stored.records_size {
     fail :bad_records
   }
 
   for i in 0..stored.record_count {
+    invariant every link in 1..=i { is_in_place(stored, link) }
+
     link = Link(i + 1)
     if not (stored.offset(link - 1) <= stored.offset(link) <= stored.records_size) {
       fail :bad_records
@@ -24,9 +29,18 @@ pub fn check_records(stored: Sections) fails Damaged {
 // Checks that every path ends in a leaf before the address runs out of bits, and that no equal
 // leaves were left unmerged.
 pub fn check_tree(stored: Sections) fails Damaged {
+  claim never panics
+  claim if succeeds { has_sound_tree(stored) }
+
   var heights = List.filled(Int(stored.record_count) + 1, u8(0))
   heights.reserve(stored.node_count)
   for i in 0..stored.node_count {
+    invariant heights.size == stored.record_count + 1 + i
+    invariant every link in 0..heights.size { ends_within(stored, link, heights[link]) }
+    invariant every node in Int(stored.record_count) + 1..heights.size {
+      follows_its_children(stored, node)
+    }
+
     node = Link(Int(stored.record_count) + 1 + i)
     lower = stored.child(node, 0)
     upper = stored.child(node, 1)
@@ -34,14 +48,66 @@ pub fn check_tree(stored: Sections) fails Damaged {
     if lower == upper and stored.is_leaf(lower) { fail :bad_tree }
     below = max(heights[lower], heights[upper])
     if below >= Family.v6.address_bits { fail :bad_tree }
+    proof more_steps_will_do(stored, lower, heights[lower], below)
+    proof more_steps_will_do(stored, upper, heights[upper], below)
     heights.push(below + 1)
   }
 
   check_root(heights, stored.root(:v4), :v4)
   check_root(heights, stored.root(:v6), :v6)
+  proof more_steps_will_do(stored, stored.root(:v4), heights[stored.root(:v4)], 32)
+  proof more_steps_will_do(stored, stored.root(:v6), heights[stored.root(:v6)], 128)
 }
 
 fn check_root(heights: [u8], root: Link, family: Family) fails Damaged {
   height = heights.get(root) else fail :bad_tree
   if height > family.address_bits { fail :bad_tree }
+}
+
+pub spec fn has_sound_records(stored: Sections) -> Bool {
+  every link in 1..=stored.record_count { is_in_place(stored, link) }
+}
+
+pub spec fn is_in_place(stored: Sections, link: Int) -> Bool {
+  1 <= link <= stored.record_count
+    and stored.offset(Link(link - 1)) <= stored.offset(Link(link)) <= stored.records_size
+}
+
+pub spec fn has_sound_tree(stored: Sections) -> Bool {
+  ends_within(stored, stored.root(:v4), 32)
+    and ends_within(stored, stored.root(:v6), 128)
+    and every node in Int(stored.record_count) + 1..=stored.last_link() {
+      follows_its_children(stored, node)
+    }
+}
+
+pub spec fn follows_its_children(stored: Sections, node: Int) -> Bool {
+  stored.record_count < node <= stored.last_link()
+    and stored.child(Link(node), 0) < node
+    and stored.child(Link(node), 1) < node
+}
+
+// Whether every path from the link reaches a leaf in at most this many steps.
+pub spec fn ends_within(stored: Sections, link: Int, steps: Int) -> Bool {
+  decreases link
+
+  if link < 0 or link > stored.last_link() or steps < 0 { return false }
+  if link <= stored.record_count { return true }
+  lower = stored.child(Link(link), 0)
+  upper = stored.child(Link(link), 1)
+  lower < link
+    and upper < link
+    and ends_within(stored, lower, steps - 1)
+    and ends_within(stored, upper, steps - 1)
+}
+
+proof fn more_steps_will_do(stored: Sections, link: Int, steps: Int, more: Int) {
+  require ends_within(stored, link, steps), steps <= more
+  claim ends_within(stored, link, more)
+  decreases link
+
+  if link > stored.record_count {
+    more_steps_will_do(stored, stored.child(Link(link), 0), steps - 1, more - 1)
+    more_steps_will_do(stored, stored.child(Link(link), 1), steps - 1, more - 1)
+  }
 }

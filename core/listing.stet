@@ -1,6 +1,7 @@
 // Lists the fewest blocks that cover a label.
 
 import addr { Net }
+import ./checks
 import ./prefixes { Family, Prefix }
 import ./sections { Sections }
 import ./trees { Link }
@@ -17,9 +18,13 @@ pub type Blocks {
   coverage: List<Coverage>,  // For each link.
   pending: List<Subtree>,    // The last is the next to visit.
 }
+  claim @coverage.size == Int(@stored.last_link()) + 1
+  claim every link in 0..=@stored.record_count { @coverage[link] != :partial }
+  claim every subtree in @pending { fits(@stored, subtree) }
 
 pub fn start(stored: Sections, has_label: fn([u8]) -> Bool) -> Blocks {
   from stored
+  proved require checks.has_sound_records(stored) and checks.has_sound_tree(stored)
 
   var coverage: List<Coverage> = [:empty]
   coverage.reserve(stored.last_link())
@@ -28,22 +33,26 @@ pub fn start(stored: Sections, has_label: fn([u8]) -> Bool) -> Blocks {
   }
 
   // Children come before their parents, so one pass is enough.
-  for _ in 0..stored.node_count {
+  for i in 0..stored.node_count {
+    invariant coverage.size == Int(stored.record_count) + 1 + i
+
     node = Link(coverage.size)
     lower = coverage[stored.child(node, 0)]
     upper = coverage[stored.child(node, 1)]
     coverage.push(if lower == upper { lower } else { :partial })
   }
 
-  pending = Family.all.reversed().map(family => {
-    Subtree { family, prefix: prefixes.everything, link: stored.root(family) }
-  })
+  Blocks { stored, coverage, pending: [whole(stored, :v6), whole(stored, :v4)] }
+}
 
-  Blocks { stored, coverage, pending }
+fn whole(stored: Sections, family: Family) -> Subtree {
+  Subtree { family, prefix: prefixes.everything, link: stored.root(family) }
 }
 
 pub Blocks is Iterator {
   fn next(edit self) -> Net? {
+    claim never panics
+
     while @pending.pop() is some(Subtree { family, prefix, link }) {
       if prefix == prefixes.mapped_range { continue }
       match @coverage[link] {
@@ -61,4 +70,10 @@ pub Blocks is Iterator {
 
     none
   }
+}
+
+// Whether the subtree's paths all end before an address does.
+spec fn fits(stored: Sections, subtree: Subtree) -> Bool {
+  bits_left = Int(subtree.family.address_bits) - subtree.prefix.length
+  checks.ends_within(stored, subtree.link, bits_left)
 }

@@ -45,3 +45,8 @@ pub inline fn read_at(bytes: [u8], start: Size, width: Width, index: Size) -> In
   word = bytes.load_le64(start + (first_bit >> 3))
   Int((word >> (first_bit & 7)) & ((u64(1) << width) - 1))
 }
+
+// Whether a run is inside bytes of this size, with its slack.
+pub spec fn is_readable(bytes_size: Int, start: Int, width: Int, count: Int) -> Bool {
+  start + (count * width + 7) / 8 + slack <= bytes_size
+}

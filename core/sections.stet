@@ -17,6 +17,10 @@ pub type Sections {
   offsets_start: Size,
   records_start: Size,
 }
+  claim Int(@record_count) + @node_count < 1 << 32
+  claim packed.is_readable(@bytes.size, header_size, @link_width, 2 * Int(@node_count) + 2)
+  claim packed.is_readable(@bytes.size, @offsets_start, @offset_width, Int(@record_count) + 1)
+  claim @records_start + @records_size <= @bytes.size
 
 // Why some bytes couldn't be opened as a table.
 pub type Damaged =
@@ -43,6 +47,9 @@ Damaged is Shown {
 
 // Checks the header, the size and the checksum.
 pub fn Sections.locate(take bytes: List<u8>) -> Sections fails Damaged {
+  claim never panics
+  claim if succeeds { result.bytes == old bytes }
+
   layout = read_header(bytes)
   if layout.size() != bytes.size { fail :wrong_size }
   end = bytes.size - checksum_size
@@ -79,19 +86,31 @@ pub fn Sections.is_leaf(self, link: Link) -> Bool { link <= @record_count }
 pub fn Sections.root(self, family: Family) -> Link { @link(2 * Int(@node_count) + Int(family)) }
 
 pub fn Sections.child(self, node: Link, bit: Bit) -> Link {
+  proved require @record_count < node <= @last_link()
+
   @link(2 * (Int(node) - @record_count - 1) + bit)
 }
 
 fn Sections.link(self, index: Size) -> Link {
+  proved require index < 2 * Int(@node_count) + 2
+  claim never panics
+
   Link(packed.read_at(@bytes, header_size, @link_width, index))
 }
 
 // Returns where the record with this link ends and the next begins, from the start of the first.
 pub fn Sections.offset(self, link: Link) -> Int {
+  proved require link <= @record_count
+  claim never panics
+
   packed.read_at(@bytes, @offsets_start, @offset_width, link)
 }
 
 pub fn Sections.record(self, link: Link) -> [u8] {
+  proved require 1 <= link <= @record_count
+  proved require @offset(link - 1) <= @offset(link) <= @records_size
+  claim never panics
+
   @bytes[@records_start + @offset(link - 1)..@records_start + @offset(link)]
 }
 

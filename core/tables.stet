@@ -17,6 +17,9 @@ pub type Table {
 
   shortcut_bits: ShortcutBits,
 }
+  claim checks.has_sound_records(@stored) and checks.has_sound_tree(@stored)
+  claim are_sound(@stored, :v4, @shortcut_bits, @shortcuts[0])
+  claim are_sound(@stored, :v6, @shortcut_bits, @shortcuts[1])
 
 // The depth is less than `shortcut_bits` if the path reached a leaf first.
 type Shortcut { link: Link, depth: u8 }
@@ -29,6 +32,9 @@ pub data Found { record: [u8]?, block: Net }
 
 // Checks all of the bytes once, so that nothing can go wrong later, and keeps them as they are.
 pub fn Table.open(take bytes: List<u8>) -> Table fails Damaged {
+  claim never panics
+  claim terminates
+
   stored = Sections.locate(bytes)
   checks.check_records(stored)
   checks.check_tree(stored)
@@ -39,20 +45,39 @@ pub fn Table.open(take bytes: List<u8>) -> Table fails Damaged {
 }
 
 fn with_shortcuts(take stored: Sections, bits: ShortcutBits) -> Table {
+  proved require checks.has_sound_records(stored) and checks.has_sound_tree(stored)
+
   shortcuts = [find_shortcuts(stored, :v4, bits), find_shortcuts(stored, :v6, bits)]
   Table { stored, shortcuts, shortcut_bits: bits }
 }
 
 fn find_shortcuts(stored: Sections, family: Family, bits: ShortcutBits) -> List<Shortcut> {
+  proved require checks.has_sound_tree(stored)
+  claim are_sound(stored, family, bits, result)
+
   var level: List<Shortcut> = [Shortcut { link: stored.root(family), depth: 0 }]
-  for _ in 0..bits {
-    level = List.filled_by(2 * level.size, i => step(stored, level[i / 2], i % 2))
+  for depth in 0..bits {
+    invariant are_sound(stored, family, depth, level)
+
+    var next = List<Shortcut>()
+    next.reserve(2 * level.size)
+    for i, shortcut in level {
+      invariant next.size == 2 * i
+      invariant every found in next { is_sound(stored, family, depth + 1, found) }
+
+      next.push(step(stored, shortcut, 0))
+      next.push(step(stored, shortcut, 1))
+    }
+
+    level = next
   }
 
   level
 }
 
 fn step(stored: Sections, shortcut: Shortcut, bit: Bit) -> Shortcut {
+  proved require shortcut.link <= stored.last_link() and shortcut.depth < 32
+
   if stored.is_leaf(shortcut.link) { return shortcut }
   Shortcut { link: stored.child(shortcut.link, bit), depth: shortcut.depth + 1 }
 }
@@ -60,19 +85,28 @@ fn step(stored: Sections, shortcut: Shortcut, bit: Bit) -> Shortcut {
 // Finds the record of the longest prefix that contains the address. ::ffff:192.0.2.1 counts as
 // 192.0.2.1, and gets an IPv4 block.
 pub fn Table.lookup(self, visitor: Addr) -> Found {
+  claim never panics
+  claim terminates
+  claim never allocates
+  claim result.block.contains(visitor)
+
   address = visitor.unmapped()
   path = prefixes.of_address(address)
   start = @shortcuts[Int(prefixes.family_of(address))][path.top_bits(@shortcut_bits)]
   var link = start.link, depth = Int(start.depth)
   if not @stored.is_leaf(link) { @stored.prefetch_below(link) }
   while not @stored.is_leaf(link) {
+    invariant depth >= 0
+      and checks.ends_within(@stored, link, prefixes.family_of(address).address_bits - depth)
+    decreases 128 - depth
+
     link = @stored.child(link, path.bit(depth))
     depth += 1
   }
 
   Found {
     record: if link == trees.no_record { none } else { @stored.record(link) },
-    block: Net.new(address, depth) else panic("open checked the tree's height"),
+    block: Net.new(address, depth) else never,
   }
 }
 
@@ -80,6 +114,7 @@ pub fn Table.lookup(self, visitor: Addr) -> Found {
 // pass over the whole table.
 pub fn Table.blocks(self, label: [u8]) -> Blocks {
   from self
+  claim never panics
 
   @blocks_where(record => record == label)
 }
@@ -105,3 +140,16 @@ pub fn Table.node_count(self) -> Int { @stored.node_count }
 
 // Returns the width of a link, in bits.
 pub fn Table.link_width(self) -> Int { @stored.link_width }
+
+// Whether there's a sound shortcut for each value of the bits.
+spec fn are_sound(stored: Sections, family: Family, bits: Int, shortcuts: [Shortcut]) -> Bool {
+  0 <= bits <= 26
+    and shortcuts.size == 1 << bits
+    and every shortcut in shortcuts { is_sound(stored, family, bits, shortcut) }
+}
+
+// Whether the shortcut leaves enough of an address to reach a leaf with.
+spec fn is_sound(stored: Sections, family: Family, bits: Int, shortcut: Shortcut) -> Bool {
+  shortcut.depth <= bits
+    and checks.ends_within(stored, shortcut.link, Int(family.address_bits) - shortcut.depth)
+}

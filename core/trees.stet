@@ -50,6 +50,9 @@ pub fn Tree.fold(edit self, entries: [Entry]) -> Link fails TooLarge {
 // longest prefix around it.
 fn Tree.fold_block(edit self, entries: [Entry], depth: Int, inherited: Link) -> Link
     fails TooLarge {
+  decreases 128 - depth
+  require 0 <= depth <= 128
+
   var record = inherited, inside = entries
   while inside.first() is some(entry) and entry.prefix.length == depth {
     record = entry.record
