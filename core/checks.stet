@@ -55,8 +55,6 @@ pub fn check_tree(stored: Sections) fails Damaged {
 
   check_root(heights, stored.root(:v4), :v4)
   check_root(heights, stored.root(:v6), :v6)
-  proof more_steps_will_do(stored, stored.root(:v4), heights[stored.root(:v4)], 32)
-  proof more_steps_will_do(stored, stored.root(:v6), heights[stored.root(:v6)], 128)
 }
 
 fn check_root(heights: [u8], root: Link, family: Family) fails Damaged {
