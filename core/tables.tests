@@ -105,3 +105,22 @@ test "shortcuts don't change any answer" (seed: u64, bits: u8) {
     expect fast.lookup(visitor) == plain.lookup(visitor)
   }
 }
+
+test "nothing is stored twice or left unused, and no narrower link would do" (seed: u64) {
+  table = helpers.build(model.draw(seed))
+  stored = table.stored
+  var nodes = Set<Node>(), linked = Set.of([trees.no_record, stored.root(:v4), stored.root(:v6)])
+  for link in Int(stored.record_count) + 1..=stored.last_link() {
+    node: Node = [stored.child(Link(link), 0), stored.child(Link(link), 1)]
+    nodes.add(node)
+    linked.extend(node)
+  }
+
+  // Children come first, so two identical subtrees would have to contain two identical nodes.
+  expect nodes.size == table.node_count()
+  expect table.records().all(record => table.records().count(other => other == record) == 1)
+  expect linked.size == 1 + table.records().size + table.node_count()
+
+  largest = Int(try linked.keys().max())
+  expect (1 << table.link_width()) / 2 <= largest < 1 << table.link_width()
+}
