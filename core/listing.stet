@@ -52,18 +52,18 @@ fn whole(stored: Sections, family: Family) -> Subtree {
 pub Blocks is Iterator {
   fn next(edit self) -> Net? {
     claim never panics
+    claim terminates
 
     while @pending.pop() is some(Subtree { family, prefix, link }) {
+      decreases @pending.sum(subtree => most_visits(128 - subtree.prefix.length))
+
       if prefix == prefixes.mapped_range { continue }
       match @coverage[link] {
         :empty => {}
         :full => return prefix.to_net(family)
-        :partial => for bit in reverse 0..2 {
-          @pending.push(Subtree {
-            family,
-            prefix: prefix.half(bit),
-            link: @stored.child(link, bit),
-          })
+        :partial => {
+          @pending.push(Subtree { family, prefix: prefix.half(1), link: @stored.child(link, 1) })
+          @pending.push(Subtree { family, prefix: prefix.half(0), link: @stored.child(link, 0) })
         }
       }
     }
@@ -76,4 +76,11 @@ pub Blocks is Iterator {
 spec fn fits(stored: Sections, subtree: Subtree) -> Bool {
   bits_left = Int(subtree.family.address_bits) - subtree.prefix.length
   checks.ends_within(stored, subtree.link, bits_left)
+}
+
+// The size of a complete binary tree of this height.
+spec fn most_visits(height: Int) -> Int {
+  claim result >= 1
+
+  if height <= 0 { 1 } else { 1 + 2 * most_visits(height - 1) }
 }
