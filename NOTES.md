@@ -16,3 +16,13 @@
    joined.
 5. No subtree or record is stored twice, and no link is a bit wider than it has to be.
 6. A damaged file is refused when I open it. No bytes can crash or hang a lookup.
+
+## Other rules
+- Adding a prefix again with the same record changes nothing. An IPv4 prefix and its ::ffff: form are
+  the same prefix.
+- If several prefixes have conflicting records, the lowest is named, with IPv4 first.
+- An empty record is a record, and isn't the same as having none.
+- A record that longer prefixes hide completely is left out of the table.
+- A block never spans both families. An IPv6 block may reach across ::ffff:0:0/96, since it doesn't
+  contain those addresses, so ::fffe:0:0/96 on its own is reported as ::fffe:0:0/95.
+- The checksum catches damage, but doesn't show who wrote a table.

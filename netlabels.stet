@@ -1,4 +1,8 @@
 // A compact map from network address prefixes to records, such as a region or a provider.
+//
+// Add prefixes to a Builder in any order, and build a Table. Its `lookup` finds an address's record
+// and the widest uniform block around it, and its `blocks` lists the fewest prefixes that cover a
+// label. To keep a table, save its `bytes()`, and pass them to `Table.open` later.
 
 pub module
 
