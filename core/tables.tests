@@ -1,4 +1,5 @@
 import crc
+import ../tests/cases
 import ../tests/helpers
 import ../tests/model
 import ./encoding { checksum_size, header_size }
@@ -97,7 +98,7 @@ test "the first blocks come at once, even if there are 2^127 of them" {
 
 // Tables as small as these get few shortcuts or none, unless they're asked for.
 test "shortcuts don't change any answer" (seed: u64, bits: u8) {
-  given = model.draw(seed)
+  given = cases.draw(seed)
   stored = helpers.build(given).stored
   plain = with_shortcuts(stored, 0)
   fast = with_shortcuts(stored, bits % 17)
@@ -107,7 +108,7 @@ test "shortcuts don't change any answer" (seed: u64, bits: u8) {
 }
 
 test "nothing is stored twice or left unused, and no narrower link would do" (seed: u64) {
-  table = helpers.build(model.draw(seed))
+  table = helpers.build(cases.draw(seed))
   stored = table.stored
   var nodes = Set<Node>(), linked = Set.of([trees.no_record, stored.root(:v4), stored.root(:v6)])
   for link in Int(stored.record_count) + 1..=stored.last_link() {

@@ -1,5 +1,6 @@
 import addr { Net }
 import netlabels { Blocks }
+import ./cases
 import ./helpers { Given, build, table_of }
 import ./model
 
@@ -35,32 +36,40 @@ test "no block is inside the mapped range, where it would stand for IPv4 address
   expect shown(table.blocks("b")) == "::fffe:0:0/97"
 }
 
-fn expect_fewest_blocks(given: [Given], blocks: [Net], labeled: [Text]) {
+fn expect_fewest_blocks(given: [Given], blocks: [Net], is_labeled: fn(Str) -> Bool) {
   // Each address with the label is in one block, and any other is in none.
   for visitor in model.edges(given.map(each => each.prefix) + blocks) {
-    has_label = model.record_of(given, visitor) is some(record) and labeled.has(record)
+    has_label = model.record_of(given, visitor) is some(record) and is_labeled(record)
     expect blocks.count(block => block.contains(visitor)) == Int(has_label)
   }
 
   // Two blocks are either nested or apart, so if none can be widened, no cover has fewer.
   survey = model.survey(given)
   for wider in blocks.filter_map(block => model.widened(block)) {
-    expect not survey.all_in(wider, found => found is some(record) and labeled.has(record))
+    expect not survey.all_in(wider, found => found is some(record) and is_labeled(record))
   }
 
   for i in 1..blocks.size { expect blocks[i - 1].last().is_before(blocks[i].first) }
 }
 
 test "a record's blocks cover just its addresses, and no fewer would do" (seed: u64) {
-  given = model.draw(seed)
+  given = cases.draw(seed)
   table = build(given)
-  for label in model.records {
-    expect_fewest_blocks(given, table.blocks(label).list(), [label])
+  for label in Set.of(["", "eu", "eu west"] + given.last_items(2).map(each => each.record)) {
+    expect_fewest_blocks(given, table.blocks(label).list(), record => record == label)
   }
 }
 
-test "so do the blocks of a label that two records share" (seed: u64) {
-  given = model.draw(seed)
+test "so do the blocks of a label that several records share" (seed: u64) {
+  given = cases.draw(seed)
   blocks = build(given).blocks_where(record => record.starts_with("eu")).list()
-  expect_fewest_blocks(given, blocks, ["eu", "eu west"])
+  expect_fewest_blocks(given, blocks, record => record.starts_with("eu"))
+}
+
+test "a block that only looks like the mapped range is listed" {
+  expect shown(table_of(["2001:db8::ffff:0:0/96 a"]).blocks("a")) == "2001:db8::ffff:0:0/96"
+  for prefix in cases.near_mapped_range() {
+    given = [Given { prefix, record: "a" }]
+    expect_fewest_blocks(given, build(given).blocks("a").list(), record => record == "a")
+  }
 }

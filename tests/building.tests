@@ -1,5 +1,7 @@
 import netlabels { Builder, Conflict, Table }
-import ./helpers { net, table_of }
+import ./cases
+import ./helpers { Given, address, build, net, table_of }
+import ./model
 
 test "tables that mean the same have the same bytes" {
   table = table_of(["10.0.0.0/8 b", "10.128.0.0/9 a", "2001:db8::/32 c"])
@@ -23,6 +25,31 @@ test "a prefix with two records is refused, and the same one is named in any ord
   expect table_of(lines) fails Conflict(conflict) and conflict == expected
   expect table_of(lines.reversed()) fails Conflict(conflict) and conflict == expected
   expect "{expected}" == "9.0.0.0/8 was given more than one record"
+}
+
+test "a conflict is found at every length, in both families" {
+  inside = address(each("203.0.113.77", "2001:db8::ffff:0:1", "::fffe:0:1"))
+  for length in 0..=model.address_bits(inside) {
+    prefix = cases.block_at(inside, length)
+    given = [Given { prefix, record: "a" }, Given { prefix, record: "b" }]
+    expect build(given) fails Conflict(conflict) and conflict.prefix == prefix
+  }
+}
+
+test "a build is refused just when there's a conflict, and names the lowest" (seed: u64) {
+  given = cases.draw_with_conflicts(seed)
+  if model.first_conflict(given) is some(lowest) {
+    expect build(given) fails Conflict(conflict) and conflict.prefix == lowest
+  } else {
+    expect build(given) succeeds
+  }
+}
+
+test "a table's records are just those that some address has, sorted" (seed: u64) {
+  given = cases.draw(seed)
+  edges = model.edges(given.map(each => each.prefix))
+  expected = Set.of(edges.filter_map(edge => model.record_of(given, edge))).keys().sorted()
+  expect build(given).records().map(record => record.utf8_lossy()) == expected
 }
 
 test "an IPv4 prefix conflicts with its own IPv6 form" {

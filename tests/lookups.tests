@@ -1,7 +1,8 @@
 import addr { Addr }
 import netlabels { Table }
 import random
-import ./helpers { address, build, table_of }
+import ./cases
+import ./helpers { Given, address, build, table_of }
 import ./model
 
 fn answer(table: Table, visitor: Str) -> Text {
@@ -37,8 +38,7 @@ test "an IPv4 address is the same visitor in IPv6 form, and so is a prefix" {
   expect answer(table, "::1") == "other in ::/0"
 }
 
-test "each address gets its longest prefix's record, and the widest uniform block" (seed: u64) {
-  given = model.draw(seed)
+fn expect_right_answers(given: [Given]) {
   survey = model.survey(given)
   table = Table.open(build(given).bytes())
   for visitor in model.edges(given.map(each => each.prefix)) {
@@ -53,8 +53,18 @@ test "each address gets its longest prefix's record, and the widest uniform bloc
   }
 }
 
+test "each address gets its longest prefix's record, and the widest uniform block" (seed: u64) {
+  expect_right_answers(cases.draw(seed))
+}
+
+test "a block that only looks like the mapped range, or like its sibling, is an ordinary one" {
+  table = table_of(["2001:db8::fffe:0:0/96 a"])
+  expect answer(table, "2001:db8::ffff:0:1") == "nothing in 2001:db8::ffff:0:0/96"
+  for prefix in cases.near_mapped_range() { expect_right_answers([Given { prefix, record: "a" }]) }
+}
+
 test "the order of the prefixes doesn't change a byte" (seed: u64) {
-  var given = model.draw(seed), rng = random.new(seed)
+  var given = cases.draw(seed), rng = random.new(seed)
   bytes = copy build(given).bytes()
   rng.shuffle(edit given)
   expect build(given).bytes() == bytes
