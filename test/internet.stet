@@ -47,7 +47,43 @@ fn check(is_right: Bool, what: Str) {
   if not is_right { panic("wrong {what}") }
 }
 
-fn time_lookups(table: Table, plain: addr.Table<Text>, visitors: [Addr], family: Str) {
+// Returns, in order, each address whose record differs from that of the address before it. That
+// can only happen at the start of a route or just after its end.
+fn find_borders(plain: addr.Table<Text>, routes: [Route]) -> List<Addr> {
+  var borders = List<Addr>()
+  for route in routes {
+    for edge in [some(route.prefix.first), route.prefix.last().next()] {
+      if edge is some(address) and address.previous() is some(before) {
+        if plain.longest_match(address) != plain.longest_match(before) { borders.push(address) }
+      }
+    }
+  }
+
+  borders.sort_with((a, b) => a.is_before(b))
+  borders.dedup()
+  borders
+}
+
+// Returns the borders that split the block.
+fn borders_in(borders: [Addr], block: Net) -> [Addr] {
+  from borders
+
+  start = borders.partition_point(border => not block.first.is_before(border))
+  end = borders.partition_point(border => not block.last().is_before(border))
+  borders[start..end]
+}
+
+fn widened(block: Net) -> Net {
+  Net.new(block.first, block.prefix_length - 1) else panic("no block is a whole family")
+}
+
+fn time_lookups(
+  table: Table,
+  plain: addr.Table<Text>,
+  borders: [Addr],
+  visitors: [Addr],
+  family: Str,
+) {
   var start = Clock.monotonic(), total = 0, plain_total = 0
   for visitor in visitors {
     found = table.lookup(visitor)
@@ -66,19 +102,38 @@ fn time_lookups(table: Table, plain: addr.Table<Text>, visitors: [Addr], family:
     for inside in [visitor, found.block.first, found.block.last()] {
       check(found.record == plain.longest_match(inside)?.bytes, "record for {inside}")
     }
+
+    check(borders_in(borders, found.block).is_empty(), "block for {visitor}: not uniform")
+    check(not borders_in(borders, widened(found.block)).is_empty(), "block for {visitor}: narrow")
   }
 }
 
-fn time_listing(table: Table, plain: addr.Table<Text>, routes: [Route]) {
+fn is_in_region(plain: addr.Table<Text>, address: Addr) -> Bool {
+  plain.longest_match(address) is some(record) and record.starts_with("R7 ")
+}
+
+fn is_all_in_region(plain: addr.Table<Text>, borders: [Addr], block: Net) -> Bool {
+  is_in_region(plain, block.first)
+    and borders_in(borders, block).all(border => is_in_region(plain, border))
+}
+
+fn time_listing(table: Table, plain: addr.Table<Text>, borders: [Addr], routes: [Route]) {
   start = Clock.monotonic()
   blocks = table.blocks_where(record => record.starts_with("R7 ")).list()
   Console.print("listing a region's {blocks.size} blocks: {Clock.monotonic() - start}")
 
-  for edge in routes.map(route => route.prefix.first) + blocks.map(block => block.last()) {
+  // If the blocks are apart and none can be widened, no cover has fewer.
+  for i, block in blocks {
+    check(i == 0 or blocks[i - 1].last().is_before(block.first), "order at {block}")
+    check(is_all_in_region(plain, borders, block), "block {block}: has other addresses")
+    check(not is_all_in_region(plain, borders, widened(block)), "block {block}: narrow")
+  }
+
+  ends = blocks.map(block => block.last()) + blocks.filter_map(block => block.last().next())
+  for edge in routes.map(route => route.prefix.first) + borders + ends {
     after = blocks.partition_point(block => not edge.is_before(block.first))
     is_listed = after > 0 and blocks[after - 1].contains(edge)
-    has_label = plain.longest_match(edge) is some(record) and record.starts_with("R7 ")
-    check(is_listed == has_label, "listing at {edge}")
+    check(is_listed == is_in_region(plain, edge), "listing at {edge}")
   }
 }
 
@@ -116,7 +171,8 @@ fn main() {
 
   var plain = addr.Table<Text>.new()
   for route in routes { _ = plain.put(route.prefix, route.record) }
-  time_lookups(table, plain, draw_visitors(edit rng, v4_routes), "IPv4")
-  time_lookups(table, plain, draw_visitors(edit rng, v6_routes), "IPv6")
-  time_listing(table, plain, routes)
+  borders = find_borders(plain, routes)
+  time_lookups(table, plain, borders, draw_visitors(edit rng, v4_routes), "IPv4")
+  time_lookups(table, plain, borders, draw_visitors(edit rng, v6_routes), "IPv6")
+  time_listing(table, plain, borders, routes)
 }
