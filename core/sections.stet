@@ -4,7 +4,7 @@ import crc
 import ./encoding { Layout, LinkWidth, RecordsSize, checksum_size, header_size }
 import ./packed { Width }
 import ./prefixes { Bit, Family }
-import ./trees { Link }
+import ./trees { Link, Node }
 
 // A table's bytes, and where each of its sections is. What's in them hasn't been checked.
 pub type Sections {
@@ -39,7 +39,7 @@ Damaged is Shown {
         "the table is in version {version} of the format, which is unknown"
       :wrong_size => "the table is cut short, or has extra bytes"
       :bad_checksum => "the table doesn't match its checksum"
-      :bad_records => "the table's records are out of place or out of order"
+      :bad_records => "the table's records are out of place, out of order or unused"
       :bad_tree => "the table's tree is malformed"
     }
   }
@@ -89,6 +89,12 @@ pub fn Sections.child(self, node: Link, bit: Bit) -> Link {
   proved require @record_count < node <= @last_link()
 
   @link(2 * (Int(node) - @record_count - 1) + bit)
+}
+
+pub fn Sections.node(self, link: Link) -> Node {
+  proved require @record_count < link <= @last_link()
+
+  [@child(link, 0), @child(link, 1)]
 }
 
 fn Sections.link(self, index: Size) -> Link {

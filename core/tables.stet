@@ -38,6 +38,8 @@ pub fn Table.open(take bytes: List<u8>) -> Table fails Damaged {
   stored = Sections.locate(bytes)
   checks.check_records(stored)
   checks.check_tree(stored)
+  checks.check_minimal(stored)
+  checks.check_mapped_range(stored)
 
   // This many shortcuts take at most half a byte for each node.
   bits = max(u64(stored.node_count).bit_width() - 6, 0)

@@ -70,6 +70,67 @@ test "a cycle, a stray link or an unmerged pair is refused" {
   expect Table.open(encoding.encode(["a"], [[1, 1]], [2, 0])) fails :bad_tree
 }
 
+test "a record or a node that no address leads to is refused" {
+  expect Table.open(encoding.encode(["a", "b"], [], [each(u32(1), 2), 0])) fails :bad_records
+  expect Table.open(encoding.encode(["a"], [[0, 1], [1, 0]], [each(u32(2), 3), 0])) fails :bad_tree
+  expect Table.open(encoding.encode(["a", "b"], [[0, 2]], [1, 0])) fails :bad_tree
+  expect Table.open(encoding.encode(["a"], [[0, 1], [1, 0]], [2, 3])) succeeds
+}
+
+test "a node that's stored twice is refused, whether or not the first follows its child" {
+  expect Table.open(encoding.encode(["a"], [[0, 1], [0, 1]], [2, 3])) fails :bad_tree
+  expect Table.open(encoding.encode(["a", "b"], [[0, 1], [0, 1], [2, 4]], [3, 5])) fails :bad_tree
+  expect Table.open(encoding.encode(["a", "b"], [[0, 1], [1, 0], [2, 4]], [3, 5])) succeeds
+}
+
+// Returns a table in which ::fffe:0:0/95 has these halves, and no other address has a record.
+fn around_mapped_range(records: [[u8]], halves: List<Node>) -> List<u8> {
+  var nodes = copy halves
+  for depth in reverse 0..95 {
+    below = u32(records.size + nodes.size)
+    nodes.push(if depth < 80 { [below, 0] } else { [0, below] })
+  }
+
+  encoding.encode(records, nodes, [0, u32(records.size + nodes.size)])
+}
+
+test "the mapped range can't hide a record, or split a block" {
+  expect Table.open(around_mapped_range(["a"], [[0, 1]])) fails :bad_tree
+  expect Table.open(around_mapped_range(["a"], [[1, 0]])) fails :bad_tree
+  expect Table.open(around_mapped_range(["a"], [[1, 0], [2, 0]])) fails :bad_tree
+
+  sound = around_mapped_range(["a"], [[1, 0], [2, 2]])
+  expect Table.open(sound).bytes() == helpers.table_of(["::fffe:0:0/97 a"]).bytes()
+}
+
+// Judges a tree by spelling out what each link stands for.
+fn is_minimal(record_count: Size, nodes: [Node], roots: Node) -> Bool {
+  var spelled = List.filled_by(record_count + 1, link => "<{link}>")
+  for node in nodes {
+    if node.any(link => link >= spelled.size) { return false }
+    if node[0] == node[1] and node[0] <= record_count { return false }
+    spelled.push("({spelled[node[0]]}{spelled[node[1]]})")
+  }
+
+  roots.all(root => root < spelled.size)
+    and Set.of(spelled).size == spelled.size
+    and spelled[1..].all(part => roots.any(root => spelled[root].contains(part)))
+}
+
+test "of all trees with two records and three nodes, just the minimal ones open" {
+  roots: Node = [5, each(u32(0), 2, 4)]
+  for code in 0..4 * 4 * 5 * 5 * 6 * 6 {
+    var digits = code, nodes = List<Node>()
+    for base in 4..=6 {
+      nodes.push([u32(digits % base), u32(digits / base % base)])
+      digits /= base * base
+    }
+
+    opened = Table.open(encoding.encode(["a", "b"], nodes, roots)).node_count() catch _ { 0 }
+    expect (opened == 3) == is_minimal(2, nodes, roots)
+  }
+}
+
 test "a path can't be longer than an address" {
   expect Table.open(encoding.encode(["a"], chain(128), [33, 129])) succeeds
   expect Table.open(encoding.encode(["a"], chain(128), [34, 129])) fails :bad_tree
