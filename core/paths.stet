@@ -1,0 +1,210 @@
+// Describes prefixes a bit at a time, for the proofs, and ties that to std's `Net.contains`.
+
+import addr { Addr, Net }
+import ./prefixes { Bit, Family, Prefix, family_of, mapped_range, of_address, of_net }
+
+pub spec fn bit_of(path: Prefix, depth: Int) -> Bit {
+  opaque
+
+  Int(ip_bit(path.high, path.low, depth))
+}
+
+// Whether two paths take the same branches down to this depth.
+pub spec fn agree(a: Prefix, b: Prefix, depth: Int) -> Bool {
+  every i in 0..depth { bit_of(a, i) == bit_of(b, i) }
+}
+
+pub spec fn covers(prefix: Prefix, path: Prefix) -> Bool { agree(prefix, path, prefix.length) }
+
+// Whether the bits after the prefix's length are zero.
+pub spec fn is_trimmed(prefix: Prefix) -> Bool {
+  every i in prefix.length..128 { bit_of(prefix, i) == 0 }
+}
+
+// The path that a lookup follows, and the tree that it's in.
+pub spec fn path_of(visitor: Addr) -> Prefix { of_address(visitor.unmapped()) }
+
+pub spec fn tree_of(visitor: Addr) -> Family { family_of(visitor.unmapped()) }
+
+// Whether the address is in this block of a family's tree.
+pub spec fn is_in(visitor: Addr, family: Family, prefix: Prefix) -> Bool {
+  tree_of(visitor) == family and covers(prefix, path_of(visitor))
+}
+
+pub proof fn agree_as_words(a: Prefix, b: Prefix, depth: Int) {
+  claim agree(a, b, depth) == ip_within(a.high, a.low, b.high, b.low, depth)
+}
+
+pub proof fn trimmed_as_words(prefix: Prefix) {
+  claim is_trimmed(prefix) == ip_begins(prefix.high, prefix.low, prefix.length)
+}
+
+pub proof fn bit_is_right(path: Prefix, depth: Int) {
+  require 0 <= depth < 128
+  claim path.bit(depth) == bit_of(path, depth)
+}
+
+pub proof fn half_adds_a_bit(prefix: Prefix, bit: Bit) {
+  require is_trimmed(prefix), prefix.length < 128
+  claim is_trimmed(prefix.half(bit)) and prefix.half(bit).length == prefix.length + 1
+  claim agree(prefix, prefix.half(bit), prefix.length)
+  claim bit_of(prefix.half(bit), prefix.length) == bit
+
+  prove every i in 0..128 {
+    bit_of(prefix.half(bit), i) == if i == prefix.length { bit } else { bit_of(prefix, i) }
+  } by {
+    half_sets_a_bit(prefix, bit, i)
+  }
+}
+
+proof fn half_sets_a_bit(prefix: Prefix, bit: Bit, i: Int) {
+  require prefix.length < 128, 0 <= i < 128
+  claim bit_of(prefix.half(bit), i)
+    == if i == prefix.length and bit == 1 { 1 } else { bit_of(prefix, i) } by bits
+}
+
+// Whether the block is ::ffff:0:0/96 or a part of it, and so has no address that a lookup would
+// bring.
+pub spec fn is_mapped(family: Family, prefix: Prefix) -> Bool {
+  family == :v6 and prefix.length >= 96 and covers(mapped_range, prefix)
+}
+
+// Whether this is a block of the family's tree that has addresses.
+pub spec fn is_block(family: Family, prefix: Prefix) -> Bool {
+  prefix.length <= family.address_bits and is_trimmed(prefix) and not is_mapped(family, prefix)
+}
+
+pub spec fn first_address(family: Family, prefix: Prefix) -> Addr {
+  match family {
+    :v4 => :v4(u32(prefix.high >> 32))
+    :v6 => :v6(prefix.high, prefix.low)
+  }
+}
+
+// Returns the block of twice the size, or none if this one is a whole family.
+pub spec fn widened(block: Net) -> Net? { Net.new(block.first, block.prefix_length - 1) }
+
+pub spec fn top_bits_of(path: Prefix, count: Int) -> Int {
+  claim if count >= 0 { 0 <= result < 1 << count }
+
+  if count <= 0 { 0 } else { 2 * top_bits_of(path, count - 1) + bit_of(path, count - 1) }
+}
+
+pub proof fn top_bits_are_right(path: Prefix, count: Int) {
+  require 0 <= count <= 32
+  claim path.top_bits(count) == top_bits_of(path, count)
+  decreases count
+
+  if count > 0 {
+    top_bits_are_right(path, count - 1)
+    bit_is_right(path, count - 1)
+    prove path.top_bits(count) == 2 * path.top_bits(count - 1) + path.bit(count - 1) by bits
+  }
+}
+
+pub proof fn same_bits_same_prefix(a: Prefix, b: Prefix) {
+  require is_trimmed(a), is_trimmed(b), a.length == b.length, covers(a, b)
+  claim a == b
+
+  agree_as_words(a, b, 128)
+}
+
+pub proof fn mapped_range_bits() {
+  claim is_trimmed(mapped_range) and bit_of(mapped_range, 95) == 1
+
+  trimmed_as_words(mapped_range)
+}
+
+pub proof fn has_its_first_address(family: Family, prefix: Prefix) {
+  require is_block(family, prefix)
+  claim first_address(family, prefix).unmapped() == first_address(family, prefix)
+  claim is_in(first_address(family, prefix), family, prefix)
+
+  first = first_address(family, prefix)
+  prove agree(prefix, of_address(first), family.address_bits) by {
+    agree_as_words(prefix, of_address(first), family.address_bits)
+  }
+
+  mapped_addresses(first)
+  mapped_range_bits()
+}
+
+// What `Net.new` makes of an address.
+pub proof fn block_around(address: Addr, length: Int, block: Net) {
+  require address.unmapped() == address, Net.new(address, length) == block
+  claim block.first.unmapped() == block.first and family_of(block.first) == family_of(address)
+  claim block.prefix_length == length and is_block(family_of(address), of_net(block))
+  claim covers(of_net(block), of_address(address))
+  claim every visitor: Addr {
+    block.contains(visitor) == is_in(visitor, family_of(address), of_net(block))
+  }
+
+  shares_prefix_by_bits(address, block.first, length)
+  start_by_bits(block.first, length)
+  prove is_trimmed(of_net(block))
+  prove every i in 0..128 {
+    bit_of(of_net(block), i) == bit_of(of_address(block.first), i)
+  }
+
+  prove covers(of_net(block), of_address(address))
+  mapped_addresses(address)
+  mapped_addresses(block.first)
+  mapped_range_bits()
+  prove block.first.unmapped() == block.first
+  prove every visitor: Addr {
+    block.contains(visitor) == is_in(visitor, family_of(address), of_net(block))
+  } by {
+    contains_by_bits(block, visitor)
+  }
+}
+
+pub proof fn mapped_addresses(address: Addr) {
+  claim (address.unmapped() != address)
+    == (address is :v6(_, _) and covers(mapped_range, of_address(address)))
+  claim address.unmapped().unmapped() == address.unmapped()
+
+  agree_as_words(mapped_range, of_address(address), 96)
+}
+
+proof fn v4_at_the_top(a: u32, b: u32, depth: Int) {
+  require 0 <= depth <= 32
+  claim ip_within(0, u64(a), 0, u64(b), 96 + depth)
+    == ip_within(u64(a) << 32, 0, u64(b) << 32, 0, depth)
+  claim ip_begins(0, u64(a), 96 + depth) == ip_begins(u64(a) << 32, 0, depth)
+
+  prove if depth > 0 {
+    ((u64(a) ^ u64(b)) >> (32 - depth) == 0)
+      == (((u64(a) << 32) ^ (u64(b) << 32)) >> (64 - depth) == 0)
+  } by bits
+
+  prove (depth == 32 or u64(a) <<% (32 + depth) == 0) == ((u64(a) << 32) <<% depth == 0) by bits
+}
+
+pub proof fn shares_prefix_by_bits(a: Addr, b: Addr, depth: Int) {
+  require 0 <= depth <= family_of(a).address_bits
+  claim addr.shares_prefix(a, depth, b)
+    == (family_of(a) == family_of(b) and agree(of_address(a), of_address(b), depth))
+
+  agree_as_words(of_address(a), of_address(b), depth)
+  if a is :v4(x) and b is :v4(y) { v4_at_the_top(x, y, depth) }
+}
+
+pub proof fn start_by_bits(first: Addr, length: Int) {
+  require 0 <= length <= family_of(first).address_bits
+  claim addr.is_network_start(first, length)
+    == is_trimmed(Prefix { ..of_address(first), length: u8(length) })
+
+  trimmed_as_words(Prefix { ..of_address(first), length: u8(length) })
+  if first is :v4(x) { v4_at_the_top(x, x, length) }
+}
+
+pub proof fn contains_by_bits(net: Net, visitor: Addr) {
+  require addr.is_network_start(net.first, net.prefix_length), net.first.unmapped() == net.first
+  claim net.contains(visitor) == is_in(visitor, family_of(net.first), of_net(net))
+
+  shares_prefix_by_bits(net.first, visitor.unmapped(), net.prefix_length)
+  match net.first {
+    :v4(bits) => ip_begun_so(0, u64(bits), 96 + net.prefix_length)
+    :v6(high, low) => ip_begun_so(high, low, net.prefix_length)
+  }
+}
