@@ -1,14 +1,16 @@
 // Checks what's in a table's sections. Anyone can compute a checksum, so a table that matches its
 // own may still have been forged.
 
+import ./paths
 import ./prefixes { Family, mapped_range }
 import ./sections { Damaged, Sections }
 import ./trees { Link, Node }
+import ./walks
 
 // Records in strict order are all different. A repeated one could split a uniform block in two.
 pub fn check_records(stored: Sections) fails Damaged {
   claim never panics
-  claim if succeeds { has_sound_records(stored) }
+  claim if succeeds { has_sound_records(stored) and has_sorted_records(stored) }
 
   if stored.offset(0) != 0 or stored.offset(stored.record_count) != stored.records_size {
     fail :bad_records
@@ -16,6 +18,7 @@ pub fn check_records(stored: Sections) fails Damaged {
 
   for i in 0..stored.record_count {
     invariant every link in 1..=i { is_in_place(stored, link) }
+    invariant every link in 2..=i { follows_last_record(stored, link) }
 
     link = Link(i + 1)
     if not (stored.offset(link - 1) <= stored.offset(link) <= stored.records_size) {
@@ -30,7 +33,7 @@ pub fn check_records(stored: Sections) fails Damaged {
 // leaves were left unmerged.
 pub fn check_tree(stored: Sections) fails Damaged {
   claim never panics
-  claim if succeeds { has_sound_tree(stored) }
+  claim if succeeds { has_sound_tree(stored) and is_merged(stored) }
 
   var heights = List.filled(Int(stored.record_count) + 1, u8(0))
   heights.reserve(stored.node_count)
@@ -38,7 +41,7 @@ pub fn check_tree(stored: Sections) fails Damaged {
     invariant heights.size == stored.record_count + 1 + i
     invariant every link in 0..heights.size { ends_within(stored, link, heights[link]) }
     invariant every node in Int(stored.record_count) + 1..heights.size {
-      follows_its_children(stored, node)
+      follows_its_children(stored, node) and is_split(stored, node)
     }
 
     node = Link(Int(stored.record_count) + 1 + i)
@@ -120,15 +123,52 @@ fn sort_key(node: Node) -> Int { (Int(node[0]) - (1 << 31)) * (1 << 32) + node[1
 pub fn check_mapped_range(stored: Sections) fails Damaged {
   proved require has_sound_tree(stored)
   claim never panics
+  claim succeeds == mirrors_mapped_range(stored)
 
   var link = stored.root(:v6)
   for depth in 0..mapped_range.length - 1 {
-    invariant link <= stored.last_link()
+    invariant link <= stored.last_link() and link == walks.descend(stored, :v6, mapped_range, depth)
 
+    proof paths.bit_is_right(mapped_range, depth)
     if not stored.is_leaf(link) { link = stored.child(link, mapped_range.bit(depth)) }
   }
 
   if not stored.is_leaf(link) and stored.child(link, 0) != stored.child(link, 1) { fail :bad_tree }
+}
+
+// What the queries rely on.
+pub spec fn is_valid(stored: Sections) -> Bool {
+  has_sound_records(stored)
+    and has_sorted_records(stored)
+    and has_sound_tree(stored)
+    and is_merged(stored)
+    and mirrors_mapped_range(stored)
+}
+
+pub spec fn has_sorted_records(stored: Sections) -> Bool {
+  every link in 2..=stored.record_count { follows_last_record(stored, link) }
+}
+
+pub spec fn follows_last_record(stored: Sections, link: Int) -> Bool {
+  is_in_place(stored, link - 1)
+    and is_in_place(stored, link)
+    and stored.record(Link(link - 1)).less(stored.record(Link(link)))
+}
+
+pub spec fn is_merged(stored: Sections) -> Bool {
+  every node in Int(stored.record_count) + 1..=stored.last_link() { is_split(stored, node) }
+}
+
+// Whether this is a node whose halves aren't the same leaf.
+pub spec fn is_split(stored: Sections, node: Int) -> Bool {
+  walks.is_node(stored, node)
+    and (stored.child(Link(node), 0) != stored.child(Link(node), 1)
+      or stored.child(Link(node), 0) > stored.record_count)
+}
+
+pub spec fn mirrors_mapped_range(stored: Sections) -> Bool {
+  parent = walks.descend(stored, :v6, mapped_range, 95)
+  not walks.is_node(stored, parent) or stored.child(parent, 0) == stored.child(parent, 1)
 }
 
 pub spec fn has_sound_records(stored: Sections) -> Bool {

@@ -39,6 +39,11 @@ pub proof fn trimmed_as_words(prefix: Prefix) {
   claim is_trimmed(prefix) == ip_begins(prefix.high, prefix.low, prefix.length)
 }
 
+pub proof fn length_is_ignored(a: Prefix, b: Prefix) {
+  require a.high == b.high, a.low == b.low
+  claim agree(a, b, 128)
+}
+
 pub proof fn bit_is_right(path: Prefix, depth: Int) {
   require 0 <= depth < 128
   claim path.bit(depth) == bit_of(path, depth)

@@ -3,9 +3,11 @@
 import addr { Addr, Net }
 import ./checks
 import ./listing { Blocks }
-import ./prefixes { Bit, Family }
+import ./paths { top_bits_of, widened }
+import ./prefixes { Bit, Family, Prefix }
 import ./sections { Damaged, Sections }
 import ./trees { Link }
+import ./walks { descend }
 
 // A map from addresses to records, which never changes once it's built.
 pub type Table {
@@ -17,9 +19,11 @@ pub type Table {
 
   shortcut_bits: ShortcutBits,
 }
-  claim checks.has_sound_records(@stored) and checks.has_sound_tree(@stored)
+  claim checks.is_valid(@stored)
   claim are_sound(@stored, :v4, @shortcut_bits, @shortcuts[0])
   claim are_sound(@stored, :v6, @shortcut_bits, @shortcuts[1])
+  claim are_right(@stored, :v4, @shortcut_bits, @shortcuts[0])
+  claim are_right(@stored, :v6, @shortcut_bits, @shortcuts[1])
 
 // The depth is less than `shortcut_bits` if the path reached a leaf first.
 type Shortcut { link: Link, depth: u8 }
@@ -47,7 +51,7 @@ pub fn Table.open(take bytes: List<u8>) -> Table fails Damaged {
 }
 
 fn with_shortcuts(take stored: Sections, bits: ShortcutBits) -> Table {
-  proved require checks.has_sound_records(stored) and checks.has_sound_tree(stored)
+  proved require checks.is_valid(stored)
 
   shortcuts = [find_shortcuts(stored, :v4, bits), find_shortcuts(stored, :v6, bits)]
   Table { stored, shortcuts, shortcut_bits: bits }
@@ -55,17 +59,22 @@ fn with_shortcuts(take stored: Sections, bits: ShortcutBits) -> Table {
 
 fn find_shortcuts(stored: Sections, family: Family, bits: ShortcutBits) -> List<Shortcut> {
   proved require checks.has_sound_tree(stored)
-  claim are_sound(stored, family, bits, result)
+  claim are_sound(stored, family, bits, result) and are_right(stored, family, bits, result)
 
   var level: List<Shortcut> = [Shortcut { link: stored.root(family), depth: 0 }]
   for depth in 0..bits {
     invariant are_sound(stored, family, depth, level)
+    invariant are_right(stored, family, depth, level)
 
     var next = List<Shortcut>()
     next.reserve(2 * level.size)
     for i, shortcut in level {
       invariant next.size == 2 * i
       invariant every found in next { is_sound(stored, family, depth + 1, found) }
+      invariant every at, found in next { is_right(stored, family, depth + 1, at, found) }
+
+      proof step_is_right(stored, family, depth, i, shortcut, 0)
+      proof step_is_right(stored, family, depth, i, shortcut, 1)
 
       next.push(step(stored, shortcut, 0))
       next.push(step(stored, shortcut, 1))
@@ -90,26 +99,40 @@ pub fn Table.lookup(self, visitor: Addr) -> Found {
   claim never panics
   claim terminates
   claim never allocates
+  claim result.record == @record_of(visitor)
   claim result.block.contains(visitor)
+
+  // The block is uniform, and the next wider one isn't.
+  claim every other: Addr {
+    if result.block.contains(other) { @record_of(other) == result.record }
+  }
+
+  claim if widened(result.block) is some(wider) {
+    any other: Addr { wider.contains(other) and @record_of(other) != result.record }
+  }
 
   address = visitor.unmapped()
   path = prefixes.of_address(address)
   start = @shortcuts[Int(prefixes.family_of(address))][path.top_bits(@shortcut_bits)]
+  spec family = prefixes.family_of(address)
+  proof paths.top_bits_are_right(path, @shortcut_bits)
+  prove is_right(@stored, family, @shortcut_bits, top_bits_of(path, @shortcut_bits), start)
   var link = start.link, depth = Int(start.depth)
   if not @stored.is_leaf(link) { @stored.prefetch_below(link) }
   while not @stored.is_leaf(link) {
     invariant depth >= 0
       and checks.ends_within(@stored, link, prefixes.family_of(address).address_bits - depth)
+    invariant is_on_path(@stored, family, path, link, depth)
     decreases 128 - depth
 
+    proof paths.bit_is_right(path, depth)
     link = @stored.child(link, path.bit(depth))
     depth += 1
   }
 
-  Found {
-    record: if link == trees.no_record { none } else { @stored.record(link) },
-    block: Net.new(address, depth) else never,
-  }
+  block = Net.new(address, depth) else never
+  proof walks.block_is_widest(@stored, visitor, depth, block)
+  Found { record: if link == trees.no_record { none } else { @stored.record(link) }, block }
 }
 
 // Lists the fewest blocks that cover just the addresses that have this record. It first makes one
@@ -142,6 +165,56 @@ pub fn Table.node_count(self) -> Int { @stored.node_count }
 
 // Returns the width of a link, in bits.
 pub fn Table.link_width(self) -> Int { @stored.link_width }
+
+// The record that the stored tree gives an address. The claims on building, looking up and listing
+// are all in terms of this.
+pub spec fn Table.record_of(self, visitor: Addr) -> [u8]? {
+  walks.record_at(@stored, walks.leaf_of(@stored, visitor))
+}
+
+// Whether the path comes to the link at this depth, and met no leaf before it.
+spec fn is_on_path(stored: Sections, family: Family, path: Prefix, link: Link, depth: Int) -> Bool {
+  link == descend(stored, family, path, depth)
+    and (depth == 0 or descend(stored, family, path, depth - 1) > stored.record_count)
+}
+
+spec fn are_right(stored: Sections, family: Family, bits: Int, shortcuts: [Shortcut]) -> Bool {
+  every at, shortcut in shortcuts { is_right(stored, family, bits, at, shortcut) }
+}
+
+// Whether the shortcut is on each path whose top bits are `at`.
+spec fn is_right(stored: Sections, family: Family, bits: Int, at: Int, shortcut: Shortcut) -> Bool {
+  opaque
+
+  (shortcut.depth == bits or shortcut.link <= stored.record_count) and every path: Prefix {
+    if top_bits_of(path, bits) == at {
+      is_on_path(stored, family, path, shortcut.link, shortcut.depth)
+    }
+  }
+}
+
+proof fn step_is_right(
+  stored: Sections,
+  family: Family,
+  bits: Int,
+  at: Int,
+  shortcut: Shortcut,
+  bit: Bit,
+) {
+  require 0 <= bits < 32, shortcut.depth <= bits, shortcut.link <= stored.last_link()
+  require is_right(stored, family, bits, at, shortcut)
+  claim is_right(stored, family, bits + 1, 2 * at + bit, step(stored, shortcut, bit))
+
+  next = step(stored, shortcut, bit)
+  prove every path: Prefix {
+    if top_bits_of(path, bits + 1) == 2 * at + bit {
+      is_on_path(stored, family, path, next.link, next.depth)
+    }
+  } by {
+    prove top_bits_of(path, bits) == at and paths.bit_of(path, bits) == bit
+    prove is_on_path(stored, family, path, shortcut.link, shortcut.depth)
+  }
+}
 
 // Whether there's a sound shortcut for each value of the bits.
 spec fn are_sound(stored: Sections, family: Family, bits: Int, shortcuts: [Shortcut]) -> Bool {
