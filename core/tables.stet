@@ -140,6 +140,8 @@ pub fn Table.lookup(self, visitor: Addr) -> Found {
 pub fn Table.blocks(self, label: [u8]) -> Blocks {
   from self
   claim never panics
+  claim every visitor: Addr { result.has_label(visitor) == (@record_of(visitor) == label) }
+  claim every visitor: Addr { result.is_to_come(visitor) == result.has_label(visitor) }
 
   @blocks_where(record => record == label)
 }
@@ -148,6 +150,11 @@ pub fn Table.blocks(self, label: [u8]) -> Blocks {
 // Neighboring blocks are joined even if their records differ. It tests each record once.
 pub fn Table.blocks_where(self, has_label: fn([u8]) -> Bool) -> Blocks {
   from self
+  claim every visitor: Addr {
+    result.has_label(visitor) == (@record_of(visitor) is some(record) and has_label(record))
+  }
+
+  claim every visitor: Addr { result.is_to_come(visitor) == result.has_label(visitor) }
 
   listing.start(@stored, has_label)
 }

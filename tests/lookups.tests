@@ -1,4 +1,3 @@
-import addr { Addr }
 import netlabels { Table }
 import random
 import ./cases
