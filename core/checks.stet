@@ -4,7 +4,7 @@
 import ./paths
 import ./prefixes { Family, mapped_range }
 import ./sections { Damaged, Sections }
-import ./trees { Link, Node }
+import ./trees { Link }
 import ./walks
 
 // Records in strict order are all different. A repeated one could split a uniform block in two.
@@ -64,59 +64,6 @@ fn check_root(heights: [u8], root: Link, family: Family) fails Damaged {
   height = heights.get(root) else fail :bad_tree
   if height > family.address_bits { fail :bad_tree }
 }
-
-// Checks that no record or node is unused, and that no node is stored twice.
-pub fn check_minimal(stored: Sections) fails Damaged {
-  proved require has_sound_tree(stored)
-  claim never panics
-
-  parents = count_parents(stored)
-  check_all_used(stored, parents)
-  check_no_repeats(stored, parents)
-}
-
-// Returns how many times nodes use each link, counting no higher than 2.
-fn count_parents(stored: Sections) -> List<u8> {
-  proved require has_sound_tree(stored)
-
-  var parents = List.filled(Int(stored.last_link()) + 1, u8(0))
-  for i in 0..stored.node_count {
-    for child in stored.node(Link(Int(stored.record_count) + 1 + i)) {
-      parents[child] = min(parents[child], 1) + 1
-    }
-  }
-
-  parents
-}
-
-// Parents come after their children, so following them always ends at a root.
-fn check_all_used(stored: Sections, parents: [u8]) fails Damaged {
-  for link in 1..parents.size {
-    if parents[link] == 0 and link != stored.root(:v4) and link != stored.root(:v6) {
-      fail if link <= stored.record_count { :bad_records } else { :bad_tree }
-    }
-  }
-}
-
-// Two identical subtrees would have to contain two nodes with the same links. Each of those links
-// would have two parents, which rules out most nodes.
-fn check_no_repeats(stored: Sections, parents: [u8]) fails Damaged {
-  proved require has_sound_tree(stored) and parents.size == Int(stored.last_link()) + 1
-
-  var suspects = List<Int>()
-  for i in 0..stored.node_count {
-    node = stored.node(Link(Int(stored.record_count) + 1 + i))
-    if min(parents[node[0]], parents[node[1]]) > 1 { suspects.push(sort_key(node)) }
-  }
-
-  suspects.sort_by_int(key => key)
-  for i in 1..suspects.size {
-    if suspects[i - 1] == suspects[i] { fail :bad_tree }
-  }
-}
-
-// Returns a different number for each node.
-fn sort_key(node: Node) -> Int { (Int(node[0]) - (1 << 31)) * (1 << 32) + node[1] }
 
 // Checks that the IPv6 tree's mapped range is a copy of its sibling. No lookup enters that range,
 // so anything else there would split a uniform block, or hold a record that no address has.

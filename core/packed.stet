@@ -11,6 +11,7 @@ pub const slack = 8
 // Returns the fewest bits that can hold every number up to `largest`.
 pub fn width_for(largest: Int) -> Width {
   require 0 <= largest < 1 << max_width
+  claim is_fewest_bits(result, largest)
 
   u64(largest).bit_width()
 }
@@ -44,6 +45,10 @@ pub inline fn read_at(bytes: [u8], start: Size, width: Width, index: Size) -> In
   first_bit = index * width
   word = bytes.load_le64(start + (first_bit >> 3))
   Int((word >> (first_bit & 7)) & ((u64(1) << width) - 1))
+}
+
+pub spec fn is_fewest_bits(width: Width, largest: Int) -> Bool {
+  (1 << width) / 2 <= largest < 1 << width
 }
 
 // Whether a run is inside bytes of this size, with its slack.

@@ -18,6 +18,7 @@ pub type Sections {
   records_start: Size,
 }
   claim Int(@record_count) + @node_count < 1 << 32
+  claim packed.is_fewest_bits(@link_width, Int(@record_count) + @node_count)
   claim packed.is_readable(@bytes.size, header_size, @link_width, 2 * Int(@node_count) + 2)
   claim packed.is_readable(@bytes.size, @offsets_start, @offset_width, Int(@record_count) + 1)
   claim @records_start + @records_size <= @bytes.size

@@ -3,6 +3,7 @@
 import addr { Addr, Net }
 import ./checks
 import ./listing { Blocks }
+import ./minimal
 import ./paths { top_bits_of, widened }
 import ./prefixes { Bit, Family, Prefix }
 import ./sections { Damaged, Sections }
@@ -20,6 +21,7 @@ pub type Table {
   shortcut_bits: ShortcutBits,
 }
   claim checks.is_valid(@stored)
+  claim minimal.is_all_used(@stored) and minimal.has_no_repeats(@stored)
   claim are_sound(@stored, :v4, @shortcut_bits, @shortcuts[0])
   claim are_sound(@stored, :v6, @shortcut_bits, @shortcuts[1])
   claim are_right(@stored, :v4, @shortcut_bits, @shortcuts[0])
@@ -42,7 +44,7 @@ pub fn Table.open(take bytes: List<u8>) -> Table fails Damaged {
   stored = Sections.locate(bytes)
   checks.check_records(stored)
   checks.check_tree(stored)
-  checks.check_minimal(stored)
+  minimal.check(stored)
   checks.check_mapped_range(stored)
 
   // This many shortcuts take at most half a byte for each node.
@@ -52,6 +54,7 @@ pub fn Table.open(take bytes: List<u8>) -> Table fails Damaged {
 
 fn with_shortcuts(take stored: Sections, bits: ShortcutBits) -> Table {
   proved require checks.is_valid(stored)
+  proved require minimal.is_all_used(stored) and minimal.has_no_repeats(stored)
 
   shortcuts = [find_shortcuts(stored, :v4, bits), find_shortcuts(stored, :v6, bits)]
   Table { stored, shortcuts, shortcut_bits: bits }
@@ -161,6 +164,21 @@ pub fn Table.blocks_where(self, has_label: fn([u8]) -> Bool) -> Blocks {
 
 // Returns each record that some address has, once, in the order of their bytes.
 pub fn Table.records(self) -> List<[u8]> {
+  claim never panics
+  claim every record in result {
+    any visitor: Addr { @record_of(visitor) == record }
+  }
+
+  claim every visitor: Addr {
+    if @record_of(visitor) is some(record) { result.has(record) }
+  }
+
+  claim every i in 1..result.size { result[i - 1].less(result[i]) }
+
+  prove every leaf in 1..=@stored.record_count { minimal.has_an_address(@stored, leaf) } by {
+    minimal.some_address_has(@stored, leaf)
+  }
+
   List.filled_by(@stored.record_count, i => @stored.record(Link(i + 1)))
 }
 
@@ -171,7 +189,12 @@ pub fn Table.bytes(self) -> [u8] { @stored.bytes }
 pub fn Table.node_count(self) -> Int { @stored.node_count }
 
 // Returns the width of a link, in bits.
-pub fn Table.link_width(self) -> Int { @stored.link_width }
+pub fn Table.link_width(self) -> Int {
+  // The last link is in use, and needs all of the bits.
+  claim (1 << result) / 2 <= @stored.last_link() < 1 << result
+
+  @stored.link_width
+}
 
 // The record that the stored tree gives an address. The claims on building, looking up and listing
 // are all in terms of this.
