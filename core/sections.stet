@@ -22,6 +22,14 @@ pub type Sections {
   claim packed.is_readable(@bytes.size, header_size, @link_width, 2 * Int(@node_count) + 2)
   claim packed.is_readable(@bytes.size, @offsets_start, @offset_width, Int(@record_count) + 1)
   claim @records_start + @records_size <= @bytes.size
+  claim encoding.layout_in(@bytes) is some(layout)
+    and @record_count == layout.record_count
+    and @node_count == layout.node_count
+    and @link_width == layout.link_width()
+    and @records_size == layout.records_size
+    and @offset_width == layout.offset_width()
+    and @offsets_start == layout.offsets_start()
+    and @records_start == layout.records_start()
 
 // Why some bytes couldn't be opened as a table.
 pub type Damaged =
@@ -69,6 +77,8 @@ pub fn Sections.locate(take bytes: List<u8>) -> Sections fails Damaged {
 }
 
 fn read_header(bytes: [u8]) -> Layout fails Damaged {
+  claim if succeeds { encoding.layout_in(bytes) == result }
+
   if not bytes.starts_with(encoding.magic) { fail :not_a_table }
   version = bytes.get(7) else fail :wrong_size
   if version != encoding.version { fail :unknown_version(version) }
@@ -125,4 +135,36 @@ pub fn Sections.record(self, link: Link) -> [u8] {
 pub fn Sections.prefetch_below(self, node: Link) {
   end = header_size + (Int(node) - @record_count) * @link_width / 4
   for line in 1..=8 { @bytes.prefetch(end - 64 * line) }
+}
+
+pub proof fn links_read_back(
+  stored: Sections,
+  records: [[u8]],
+  nodes: [Node],
+  roots: Node,
+  index: Size,
+  bit: Bit,
+) {
+  require encoding.spells(stored.bytes, records, nodes, roots)
+  claim stored.record_count == records.size and stored.node_count == nodes.size
+  claim stored.root(:v4) == roots[0] and stored.root(:v6) == roots[1]
+  claim if index < nodes.size {
+    stored.child(Link(records.size + 1 + index), bit) == nodes[index][bit]
+  }
+}
+
+pub proof fn record_reads_back(
+  stored: Sections,
+  records: [[u8]],
+  nodes: [Node],
+  roots: Node,
+  link: Link,
+) {
+  require encoding.spells(stored.bytes, records, nodes, roots), 1 <= link <= stored.record_count
+  require stored.offset(link - 1) <= stored.offset(link) <= stored.records_size
+  claim link <= records.size and stored.record(link) == records[link - 1]
+
+  prove stored.offset(link - 1) == encoding.offset_of(records, link - 1)
+  prove stored.offset(link) == encoding.offset_of(records, link)
+  prove appears_at(stored.bytes, records[link - 1], stored.records_start + stored.offset(link - 1))
 }

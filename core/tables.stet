@@ -2,12 +2,13 @@
 
 import addr { Addr, Net }
 import ./checks
+import ./encoding
 import ./listing { Blocks }
 import ./minimal
 import ./paths { top_bits_of, widened }
 import ./prefixes { Bit, Family, Prefix }
 import ./sections { Damaged, Sections }
-import ./trees { Link }
+import ./trees { Link, Node }
 import ./walks { descend }
 
 // A map from addresses to records, which never changes once it's built.
@@ -40,6 +41,7 @@ pub data Found { record: [u8]?, block: Net }
 pub fn Table.open(take bytes: List<u8>) -> Table fails Damaged {
   claim never panics
   claim terminates
+  claim if succeeds { result.bytes() == old bytes }
 
   stored = Sections.locate(bytes)
   checks.check_records(stored)
@@ -200,6 +202,19 @@ pub fn Table.link_width(self) -> Int {
 // are all in terms of this.
 pub spec fn Table.record_of(self, visitor: Addr) -> [u8]? {
   walks.record_at(@stored, walks.leaf_of(@stored, visitor))
+}
+
+pub proof fn reads_back(table: Table, records: [[u8]], nodes: [Node], roots: Node) {
+  require encoding.spells(table.bytes(), records, nodes, roots)
+  claim every visitor: Addr {
+    table.record_of(visitor) == trees.record_in(records, nodes, roots, visitor)
+  }
+
+  prove every visitor: Addr {
+    table.record_of(visitor) == trees.record_in(records, nodes, roots, visitor)
+  } by {
+    walks.tree_reads_back(table.stored, records, nodes, roots, visitor)
+  }
 }
 
 // Whether the path comes to the link at this depth, and met no leaf before it.

@@ -1,5 +1,7 @@
 // Folds prefixes into a binary tree in which identical subtrees are one and the same.
 
+import addr { Addr }
+import ./paths { bit_of }
 import ./prefixes { Prefix }
 
 // Says what a block of addresses holds. 0 is no record, the numbers from 1 are the records, and
@@ -89,3 +91,17 @@ fn Tree.join(edit self, lower: Link, upper: Link) -> Link fails TooLarge {
 
 // Returns none if the link is a leaf.
 pub fn Tree.node(self, link: Int) -> Node? { @nodes.get(link - @record_count - 1) }
+
+// Where a path ends up, from a link at this depth.
+pub spec fn walk(record_count: Int, nodes: [Node], link: Link, path: Prefix, depth: Int) -> Link {
+  decreases 128 - depth
+
+  if depth >= 128 or link <= record_count or link > record_count + nodes.size { return link }
+  walk(record_count, nodes, nodes[link - record_count - 1][bit_of(path, depth)], path, depth + 1)
+}
+
+// The record that a tree gives an address.
+pub spec fn record_in(records: [[u8]], nodes: [Node], roots: Node, visitor: Addr) -> [u8]? {
+  root = roots[Int(paths.tree_of(visitor))]
+  records.get(walk(records.size, nodes, root, paths.path_of(visitor), 0) - 1)
+}

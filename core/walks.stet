@@ -2,10 +2,11 @@
 
 import addr { Addr }
 import ./checks { ends_within, has_sound_tree, is_in_place }
+import ./encoding
 import ./paths { agree, bit_of, first_address, is_block, is_in, path_of, tree_of }
 import ./prefixes { Bit, Family, Prefix, mapped_range }
 import ./sections { Sections }
-import ./trees { Link }
+import ./trees { Link, Node }
 
 // Where a path is after this many steps down from the root. Once it's at a leaf, it stays there.
 pub spec fn descend(stored: Sections, family: Family, path: Prefix, depth: Int) -> Link {
@@ -203,5 +204,55 @@ pub proof fn block_is_widest(stored: Sections, visitor: Addr, depth: Int, block:
     reaches_a_leaf(stored, other)
     records_differ(stored, min(leaf, leaf_of(stored, other)), max(leaf, leaf_of(stored, other)))
     prove wider.contains(other)
+  }
+}
+
+// The stored tree gives each address the same record as the tree that was encoded.
+pub proof fn tree_reads_back(
+  stored: Sections,
+  records: [[u8]],
+  nodes: [Node],
+  roots: Node,
+  visitor: Addr,
+) {
+  require checks.is_valid(stored), encoding.spells(stored.bytes, records, nodes, roots)
+  claim record_at(stored, leaf_of(stored, visitor))
+    == trees.record_in(records, nodes, roots, visitor)
+
+  sections.links_read_back(stored, records, nodes, roots, 0, 0)
+  rest_reads_back(stored, records, nodes, roots, tree_of(visitor), path_of(visitor), 0)
+  reaches_a_leaf(stored, visitor)
+  leaf = leaf_of(stored, visitor)
+  if leaf > 0 {
+    prove is_in_place(stored, leaf)
+    sections.record_reads_back(stored, records, nodes, roots, leaf)
+  }
+}
+
+proof fn rest_reads_back(
+  stored: Sections,
+  records: [[u8]],
+  nodes: [Node],
+  roots: Node,
+  family: Family,
+  path: Prefix,
+  depth: Int,
+) {
+  require encoding.spells(stored.bytes, records, nodes, roots), 0 <= depth <= 128
+  claim descend(stored, family, path, 128)
+    == trees.walk(records.size, nodes, descend(stored, family, path, depth), path, depth)
+  decreases 128 - depth
+
+  if depth < 128 {
+    link = descend(stored, family, path, depth)
+    sections.links_read_back(
+      stored,
+      records,
+      nodes,
+      roots,
+      max(Int(link) - stored.record_count - 1, 0),
+      bit_of(path, depth),
+    )
+    rest_reads_back(stored, records, nodes, roots, family, path, depth + 1)
   }
 }
