@@ -25,4 +25,6 @@
 - A record that longer prefixes hide completely is left out of the table.
 - A block never spans both families. An IPv6 block may reach across ::ffff:0:0/96, since it doesn't
   contain those addresses, so ::fffe:0:0/96 on its own is reported as ::fffe:0:0/95.
+- Opening also refuses a table with a good checksum if it stores a node twice, has a record or a node
+  that no address leads to, or gives ::ffff:0:0/96 other contents than ::fffe:0:0/96 in its IPv6 tree.
 - The checksum catches damage, but doesn't show who wrote a table.
