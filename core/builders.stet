@@ -2,6 +2,7 @@
 
 import addr { Net }
 import ./encoding
+import ./paths
 import ./prefixes { Family }
 import ./tables { Table }
 import ./trees { Entry, Link, Node, TooLarge, Tree }
@@ -13,6 +14,7 @@ pub type Builder {
 
   records: Map<List<u8>, ()>,
 }
+  claim are_foldable(@entries[0], @records.size) and are_foldable(@entries[1], @records.size)
 
 // This prefix was added with different records. If there are several such, it's the lowest.
 pub data Conflict { prefix: Net }
@@ -26,30 +28,43 @@ pub fn Builder.new() -> Builder { Builder { entries: [[], []], records: Map() } 
 // Gives a record to each address of the prefix that no longer prefix contains. A record is any
 // bytes or text, even empty.
 pub fn Builder.add(edit self, prefix: Net, record: [u8]) fails TooLarge {
+  // The proofs rely on this. std makes no other networks, but its type doesn't say so.
+  if Net.new(prefix.first, prefix.prefix_length) != prefix { panic("a malformed network") }
+  prove paths.is_proper(prefix)
+
   link = Link.of(@records.position_or_insert(record, ()) + 1) else fail TooLarge {}
   net = prefixes.unmapped(prefix)
   path = prefixes.of_net(net)
+  proof paths.unmapping_is_right(prefix, net)
+  proof paths.network_is_a_block(prefix)
   edit entries = @entries[Int(prefixes.family_of(net.first))]
   entries.push(Entry { prefix: path, record: link })
 
   // No lookup enters the mapped range of the IPv6 tree. Making it a copy of its sibling keeps it
   // from splitting the blocks around it.
-  if path.mapped_twin() is some(twin) { entries.push(Entry { prefix: twin, record: link }) }
+  if path.mapped_twin() is some(twin) {
+    proof paths.twin_is_mapped(paths.family_for(prefix), path, twin)
+    entries.push(Entry { prefix: twin, record: link })
+  }
 }
 
 // Fails if a prefix has two different records, since choosing one would make the order matter.
 pub fn Builder.build(take self) -> Table fails Conflict | TooLarge {
   var tree = Tree.new(u32.of(@records.size) else fail TooLarge {})
-  var roots: Node = [trees.no_record; 2]
-  for family in Family.all {
-    var entries = replace(edit @entries[Int(family)], [])
-    trees.sort(edit entries)
-    refuse_conflicts(entries, family)
-    roots[Int(family)] = tree.fold(entries)
-  }
-
-  bytes = encode_used(@records, tree, roots)
+  v4 = fold_family(edit tree, replace(edit @entries[0], []), :v4)
+  v6 = fold_family(edit tree, replace(edit @entries[1], []), :v6)
+  bytes = encode_used(@records, tree, [v4, v6])
   Table.open(bytes) catch damage { panic("the builder wrote a bad table: {damage}") }
+}
+
+fn fold_family(edit tree: Tree, take entries: List<Entry>, family: Family) -> Link
+    fails Conflict | TooLarge {
+  proved require are_foldable(entries, tree.record_count)
+  claim tree.record_count == old tree.record_count
+
+  trees.sort(edit entries)
+  refuse_conflicts(entries, family)
+  tree.fold(entries)
 }
 
 fn refuse_conflicts(sorted: [Entry], family: Family) fails Conflict {
@@ -94,4 +109,10 @@ fn renumber_both(node: Node, leaves: [Link], dropped: Size) -> Node {
 
 fn renumber(link: Link, leaves: [Link], dropped: Size) -> Link {
   if link < leaves.size { leaves[link] } else { Link(link - dropped) }
+}
+
+spec fn are_foldable(entries: [Entry], record_count: Int) -> Bool {
+  every entry in entries {
+    paths.is_trimmed(entry.prefix) and 1 <= entry.record <= record_count
+  }
 }

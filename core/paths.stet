@@ -213,3 +213,94 @@ pub proof fn contains_by_bits(net: Net, visitor: Addr) {
     :v6(high, low) => ip_begun_so(high, low, net.prefix_length)
   }
 }
+
+// Whether the network has no bits set after its prefix. std makes no others, but doesn't claim so.
+pub spec fn is_proper(net: Net) -> Bool { addr.is_network_start(net.first, net.prefix_length) }
+
+// The tree that a network belongs in, and its path there.
+pub spec fn family_for(net: Net) -> Family { tree_of(net.first) }
+
+pub spec fn prefix_for(net: Net) -> Prefix {
+  opaque
+
+  length = if net.first.unmapped() == net.first {
+    Int(net.prefix_length)
+  } else {
+    Int(net.prefix_length) - 96
+  }
+
+  Prefix { ..path_of(net.first), length: u8(length.clamp(0, 128)) }
+}
+
+pub spec fn host_bits(net: Net) -> Int {
+  Int(family_of(net.first).address_bits) - net.prefix_length
+}
+
+pub proof fn network_is_a_block(net: Net) {
+  require is_proper(net)
+  claim is_block(family_for(net), prefix_for(net))
+  claim prefix_for(net).length == family_for(net).address_bits - host_bits(net)
+  claim every visitor: Addr {
+    net.contains(visitor) == is_in(visitor, family_for(net), prefix_for(net))
+  }
+
+  mapped_addresses(net.first)
+  mapped_range_bits()
+  start_by_bits(net.first, net.prefix_length)
+  length_is_ignored(of_net(net), of_address(net.first))
+  if net.first.unmapped() == net.first {
+    prove prefix_for(net) == of_net(net)
+    prove every visitor: Addr {
+      net.contains(visitor) == is_in(visitor, family_for(net), prefix_for(net))
+    } by {
+      contains_by_bits(net, visitor)
+    }
+  } else if net.first is :v6(high, low) {
+    prove net.prefix_length >= 96
+    ip_begun_so(high, low, net.prefix_length)
+    prove net.first.unmapped() == :v4(u32.wrap(low))
+    prove net.prefix_length == 128
+      or u64(u32.wrap(low)) <<% (net.prefix_length - 64) == low <<% (net.prefix_length - 64) by bits
+    prove addr.is_network_start(net.first.unmapped(), net.prefix_length - 96)
+    start_by_bits(net.first.unmapped(), net.prefix_length - 96)
+    length_is_ignored(prefix_for(net), path_of(net.first))
+    prove every visitor: Addr {
+      net.contains(visitor) == is_in(visitor, family_for(net), prefix_for(net))
+    } by {
+      shares_prefix_by_bits(net.first.unmapped(), visitor.unmapped(), net.prefix_length - 96)
+    }
+  }
+}
+
+pub proof fn unmapping_is_right(net: Net, plain: Net) {
+  require is_proper(net), prefixes.unmapped(net) == plain
+  claim family_of(plain.first) == family_for(net) and of_net(plain) == prefix_for(net)
+
+  network_is_a_block(net)
+  mapped_addresses(net.first)
+  if net.first.unmapped() != net.first {
+    block_around(net.first.unmapped(), net.prefix_length - 96, plain)
+    length_is_ignored(prefix_for(net), path_of(net.first))
+    same_bits_same_prefix(of_net(plain), prefix_for(net))
+  }
+}
+
+// A twin is inside the mapped range, where no lookup goes, and only its own prefix has that twin.
+pub proof fn twin_is_mapped(family: Family, prefix: Prefix, twin: Prefix) {
+  require is_block(family, prefix), prefix.mapped_twin() == twin
+  claim is_mapped(family, twin) and is_trimmed(twin)
+
+  agree_as_words(mapped_range, twin, 96)
+  trimmed_as_words(prefix)
+  trimmed_as_words(twin)
+  prove prefix.length == 128
+    or twin.low <<% (prefix.length - 64) == prefix.low <<% (prefix.length - 64) by bits
+}
+
+pub proof fn mapped_block_is_empty(family: Family, prefix: Prefix, visitor: Addr) {
+  require is_mapped(family, prefix)
+  claim not is_in(visitor, family, prefix)
+
+  mapped_addresses(visitor)
+  mapped_addresses(visitor.unmapped())
+}

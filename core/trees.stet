@@ -1,7 +1,9 @@
 // Folds prefixes into a binary tree in which identical subtrees are one and the same.
 
+part folding
+
 import addr { Addr }
-import ./paths { bit_of }
+import ./paths { agree, bit_of, covers, is_trimmed }
 import ./prefixes { Prefix }
 
 // Says what a block of addresses holds. 0 is no record, the numbers from 1 are the records, and
@@ -34,17 +36,34 @@ pub type Tree {
   // the links of the others.
   scattered: Map<Node, Link>,
 }
+  claim Int(@record_count) + @nodes.size < 1 << 32 and children_come_first(@record_count, @nodes)
+  claim every node, link in @scattered { @nodes.get(Int(link) - @record_count - 1) == node }
 
 pub fn Tree.new(record_count: u32) -> Tree { Tree { record_count, nodes: [], scattered: Map() } }
 
 // Puts entries in the order that `fold` needs: by first address, and wider blocks first.
 pub fn sort(edit entries: [Entry]) {
+  claim is_in_order(entries) and is_permutation(entries, old entries)
+
   entries.sort_by(entry => (entry.prefix.high, entry.prefix.low, entry.prefix.length))
 }
 
 // Adds the nodes for one family's sorted entries, and returns the link for all of its addresses. If
 // a prefix is repeated, it must have the same record each time.
 pub fn Tree.fold(edit self, entries: [Entry]) -> Link fails TooLarge {
+  proved require is_in_order(entries)
+  proved require every entry in entries {
+    is_trimmed(entry.prefix) and entry.record <= @record_count
+  }
+
+  claim @record_count == old @record_count and (old @nodes).is_prefix_of(@nodes)
+  claim if succeeds { result <= @record_count + @nodes.size }
+  claim if succeeds {
+    every path: Prefix {
+      walk(@record_count, @nodes, result, path, 0) == last_match(entries, no_record, path)
+    }
+  }
+
   @fold_block(entries, 0, no_record)
 }
 
@@ -54,23 +73,72 @@ fn Tree.fold_block(edit self, entries: [Entry], depth: Int, inherited: Link) -> 
     fails TooLarge {
   decreases 128 - depth
   require 0 <= depth <= 128
+  proved require is_one_block(entries, depth)
+  proved require inherited <= @record_count
+    and every entry in entries { entry.record <= @record_count }
+  claim @record_count == old @record_count and (old @nodes).is_prefix_of(@nodes)
+  claim if succeeds { result <= @record_count + @nodes.size }
+  claim if succeeds {
+    is_folded(@record_count, @nodes, result, entries, depth, inherited)
+  }
 
   var record = inherited, inside = entries
   while inside.first() is some(entry) and entry.prefix.length == depth {
+    invariant hands_down(entries, entries.size - inside.size, depth, inherited, record)
+    invariant inside == entries[entries.size - inside.size..]
+
     record = entry.record
     inside = inside[1..]
   }
 
-  if inside.is_empty() { return record }
+  spec count = entries.size - inside.size
+  if inside.is_empty() {
+    proof leaf_is_folded(@record_count, @nodes, depth, record)
+    proof handing_down_is_folding(
+      @record_count, @nodes, record, entries, count, depth, inherited, record,
+    )
+    return record
+  }
 
+  proof rest_is_partitioned(entries, count, depth)
   middle = inside.partition_point(entry => entry.prefix.bit(depth) == 0)
+  prove every entry in inside { entry.prefix.bit(depth) == bit_of(entry.prefix, depth) } by {
+    paths.bit_is_right(entry.prefix, depth)
+  }
+
+  prove splits_at(inside, middle, depth)
+  proof halves_are_blocks(inside, middle, depth)
+
   lower = @fold_block(inside[..middle], depth + 1, record)
+  spec with_lower = @nodes
   upper = @fold_block(inside[middle..], depth + 1, record)
-  @join(lower, upper)
+  spec with_upper = @nodes
+  link = @join(lower, upper)
+
+  proof stays_folded(@record_count, with_lower, @nodes, lower, inside[..middle], depth + 1, record)
+  proof stays_folded(@record_count, with_upper, @nodes, upper, inside[middle..], depth + 1, record)
+  proof joining_is_folding(
+    @record_count,
+    @nodes,
+    link,
+    [lower, upper],
+    inside,
+    middle,
+    depth,
+    record,
+  )
+  proof handing_down_is_folding(
+    @record_count, @nodes, link, entries, count, depth, inherited, record,
+  )
+  link
 }
 
 // Returns the link for a block with these halves, and adds a node only if there's none like it.
 fn Tree.join(edit self, lower: Link, upper: Link) -> Link fails TooLarge {
+  proved require max(lower, upper) <= @record_count + @nodes.size
+  claim @record_count == old @record_count and (old @nodes).is_prefix_of(@nodes)
+  claim if succeeds { joins(@record_count, @nodes, result, [lower, upper]) }
+
   // Two equal halves that are nodes still need a parent, to use up a bit of the address.
   if lower == upper and lower <= @record_count { return lower }
 
@@ -91,6 +159,19 @@ fn Tree.join(edit self, lower: Link, upper: Link) -> Link fails TooLarge {
 
 // Returns none if the link is a leaf.
 pub fn Tree.node(self, link: Int) -> Node? { @nodes.get(link - @record_count - 1) }
+
+pub spec fn children_come_first(record_count: Int, nodes: [Node]) -> Bool {
+  every i, node in nodes { node[0] <= record_count + i and node[1] <= record_count + i }
+}
+
+// Whether the link stands for a block with these halves.
+spec fn joins(record_count: Int, nodes: [Node], link: Link, halves: Node) -> Bool {
+  if link <= record_count {
+    halves == [link, link]
+  } else {
+    nodes.get(link - record_count - 1) == halves
+  }
+}
 
 // Where a path ends up, from a link at this depth.
 pub spec fn walk(record_count: Int, nodes: [Node], link: Link, path: Prefix, depth: Int) -> Link {
