@@ -20,3 +20,6 @@ pub type Blocks = listing.Blocks
 pub type Conflict = builders.Conflict
 pub type TooLarge = trees.TooLarge
 pub type Damaged = sections.Damaged
+
+// A prefix and its record, as the claims on a Builder see them. Only proofs can use it.
+pub type Given = builders.Given

@@ -1,8 +1,45 @@
 // The spec's promises, proved about the calls that a user makes.
 
 import addr { Addr, Net }
-import ./core/paths { widened }
-import ./netlabels { Table }
+import ./core/builders { has_conflict, is_longest_match }
+import ./core/paths { host_bits, widened }
+import ./netlabels { Builder, Conflict, Given, Table, TooLarge }
+
+pub data Route { prefix: Net, record: List<u8> }
+
+pub fn table_of(routes: [Route]) -> Table fails Conflict | TooLarge {
+  // An address that no prefix contains has no record, and any other has its longest prefix's. None
+  // of this depends on the order of the routes.
+  claim if succeeds {
+    every visitor: Addr {
+      if result.lookup(visitor).record is some(record) {
+        any route in routes {
+          route.record == record and is_longest(routes, route, visitor)
+        }
+      } else {
+        every route in routes { not route.prefix.contains(visitor) }
+      }
+    }
+  }
+
+  var builder = Builder.new()
+  for i, route in routes {
+    invariant builder.given.size == i
+    invariant every at, each in builder.given {
+      each.prefix == routes[at].prefix and each.record == routes[at].record
+    }
+
+    builder.add(route.prefix, route.record)
+  }
+
+  builder.build()
+}
+
+spec fn is_longest(routes: [Route], route: Route, visitor: Addr) -> Bool {
+  route.prefix.contains(visitor) and every other in routes {
+    if other.prefix.contains(visitor) { host_bits(route.prefix) <= host_bits(other.prefix) }
+  }
+}
 
 pub fn blocks_of(table: Table, label: [u8]) -> List<Net> {
   // Each address with the label is in one block, and any other is in none.

@@ -1,9 +1,11 @@
 // Collects prefixes and their records, and turns them into a table.
 
-import addr { Net }
+part compacting, matching
+
+import addr { Addr, Net }
 import ./encoding
-import ./paths
-import ./prefixes { Family }
+import ./paths { covers, family_for, host_bits, path_of, prefix_for, tree_of }
+import ./prefixes { Family, Prefix }
 import ./tables { Table }
 import ./trees { Entry, Link, Node, TooLarge, Tree }
 
@@ -12,9 +14,18 @@ pub type Builder {
   // The entries for each Family. A record's link is one more than its position in `records`.
   entries: [List<Entry>; 2],
 
-  records: Map<List<u8>, ()>,
+  records: Records,
+
+  // All that has been added, for the claims to refer to.
+  pub readonly given: ProofOnly<List<Given>>,
 }
   claim are_foldable(@entries[0], @records.size) and are_foldable(@entries[1], @records.size)
+  claim is_faithful(@given, @records, @entries[0], :v4)
+  claim is_faithful(@given, @records, @entries[1], :v6)
+
+type Records = Map<List<u8>, ()>
+
+pub spec data Given { prefix: Net, record: List<u8> }
 
 // This prefix was added with different records. If there are several such, it's the lowest.
 pub data Conflict { prefix: Net }
@@ -23,16 +34,26 @@ Conflict is Shown {
   fn text(self) -> Text { "{@prefix} was given more than one record" }
 }
 
-pub fn Builder.new() -> Builder { Builder { entries: [[], []], records: Map() } }
+pub fn Builder.new() -> Builder {
+  claim result.given == []
+
+  Builder { entries: [[], []], records: Map(), given: proof_only([]) }
+}
 
 // Gives a record to each address of the prefix that no longer prefix contains. A record is any
 // bytes or text, even empty.
 pub fn Builder.add(edit self, prefix: Net, record: [u8]) fails TooLarge {
+  spec added = Given { prefix, record }
+  claim @given == if succeeds { old @given + [added] } else { old @given }
+
   // The proofs rely on this. std makes no other networks, but its type doesn't say so.
   if Net.new(prefix.first, prefix.prefix_length) != prefix { panic("a malformed network") }
   prove paths.is_proper(prefix)
 
-  link = Link.of(@records.position_or_insert(record, ()) + 1) else fail TooLarge {}
+  position = find_or_add(edit @records, record)
+  proof stays_faithful(@given, old @records, @records, @entries[0], :v4)
+  proof stays_faithful(@given, old @records, @records, @entries[1], :v6)
+  link = Link.of(position + 1) else fail TooLarge {}
   net = prefixes.unmapped(prefix)
   path = prefixes.of_net(net)
   proof paths.unmapping_is_right(prefix, net)
@@ -43,76 +64,128 @@ pub fn Builder.add(edit self, prefix: Net, record: [u8]) fails TooLarge {
   // No lookup enters the mapped range of the IPv6 tree. Making it a copy of its sibling keeps it
   // from splitting the blocks around it.
   if path.mapped_twin() is some(twin) {
-    proof paths.twin_is_mapped(paths.family_for(prefix), path, twin)
+    proof paths.twin_is_mapped(family_for(prefix), path, twin)
     entries.push(Entry { prefix: twin, record: link })
   }
+
+  proof adding_is_faithful(@given, added, @records, (old @entries)[0], @entries[0], link, :v4)
+  proof adding_is_faithful(@given, added, @records, (old @entries)[1], @entries[1], link, :v6)
+  @given = proof_only(@given + [added])
+}
+
+fn find_or_add(edit records: Records, record: [u8]) -> Int {
+  claim 0 <= result < records.size and record_named(records, result + 1) == record
+  claim old records.size <= records.size and keeps_names(old records, records)
+
+  records.position_or_insert(record, ())
 }
 
 // Fails if a prefix has two different records, since choosing one would make the order matter.
 pub fn Builder.build(take self) -> Table fails Conflict | TooLarge {
+  claim if succeeds {
+    every visitor: Addr {
+      is_longest_match(old @given, visitor, result.record_of(visitor))
+    }
+  }
+
+  claim if succeeds { not has_conflict(old @given) }
+  claim if fails Conflict(_) { has_conflict(old @given) }
+
+  spec given = @given
+  spec before = @entries
+  proof conflicts_are_the_same(given, @records, before[0], :v4)
+  proof conflicts_are_the_same(given, @records, before[1], :v6)
+
   var tree = Tree.new(u32.of(@records.size) else fail TooLarge {})
   v4 = fold_family(edit tree, replace(edit @entries[0], []), :v4)
+  spec v4_nodes = tree.nodes
   v6 = fold_family(edit tree, replace(edit @entries[1], []), :v6)
-  bytes = encode_used(@records, tree, [v4, v6])
-  Table.open(bytes) catch damage { panic("the builder wrote a bad table: {damage}") }
+
+  prove every visitor: Addr {
+    is_longest_match(given, visitor, record_named(@records, leaf_for(tree, [v4, v6], visitor)))
+  } by {
+    trees.later_nodes_dont_matter(tree.record_count, v4_nodes, tree.nodes, v4, path_of(visitor), 0)
+    best_is_longest_match(
+      given,
+      @records,
+      before[Int(tree_of(visitor))],
+      visitor,
+      leaf_for(tree, [v4, v6], visitor),
+    )
+  }
+
+  compact(@records, tree, [v4, v6])
 }
 
 fn fold_family(edit tree: Tree, take entries: List<Entry>, family: Family) -> Link
     fails Conflict | TooLarge {
   proved require are_foldable(entries, tree.record_count)
-  claim tree.record_count == old tree.record_count
+  claim tree.record_count == old tree.record_count and (old tree.nodes).is_prefix_of(tree.nodes)
+  claim (fails Conflict(_)) == entries_conflict(old entries)
+  claim if succeeds { result <= tree.record_count + tree.nodes.size }
+  claim if succeeds {
+    every path: Prefix {
+      is_best(old entries, path, trees.walk(tree.record_count, tree.nodes, result, path, 0))
+    }
+  }
 
   trees.sort(edit entries)
+  prove every entry in entries { (old entries).has(entry) }
+  prove every entry in old entries { entries.has(entry) }
   refuse_conflicts(entries, family)
+  prove every path: Prefix {
+    is_best(old entries, path, trees.last_match(entries, trees.no_record, path))
+  } by {
+    last_match_is_best(entries, tree.record_count, path)
+    order_is_ignored(entries, old entries, path, trees.last_match(entries, trees.no_record, path))
+  }
+
   tree.fold(entries)
 }
 
 fn refuse_conflicts(sorted: [Entry], family: Family) fails Conflict {
+  proved require trees.is_in_order(sorted)
+  claim fails == entries_conflict(sorted)
+
   for i in 1..sorted.size {
+    invariant every b in 0..min(i, sorted.size) {
+      every a in 0..b {
+        sorted[a].prefix != sorted[b].prefix or sorted[a].record == sorted[b].record
+      }
+    }
+
     if sorted[i].prefix == sorted[i - 1].prefix and sorted[i].record != sorted[i - 1].record {
       fail Conflict { prefix: sorted[i].prefix.to_net(family) }
     }
   }
 }
 
-// Leaves out the records that longer prefixes hide completely, and numbers the rest in sorted
-// order, so that the bytes keep no trace of how the prefixes were given.
-fn encode_used(records: Map<List<u8>, ()>, tree: Tree, roots: Node) -> List<u8> {
-  var is_used = List.filled(records.size + tree.nodes.size + 1, false)
-  for link in roots { is_used[link] = true }
-  for node in tree.nodes {
-    for link in node { is_used[link] = true }
+// Whether this is the record of a longest prefix that contains the address, or none if none does.
+pub spec fn is_longest_match(given: [Given], visitor: Addr, answer: [u8]?) -> Bool {
+  record = answer else return every each in given { not each.prefix.contains(visitor) }
+  any each in given {
+    each.record == record
+      and each.prefix.contains(visitor)
+      and is_narrowest(given, visitor, each.prefix)
   }
-
-  var used = List<([u8], Int)>()
-  for position in 0..records.size {
-    if is_used[position + 1] { used.push((records.key_at(position), position + 1)) }
-  }
-
-  used.sort_by(((record, _)) => record)
-
-  // The nodes keep their order, and move down to close the gap.
-  dropped = records.size - used.size
-  var renumbered = List.filled(records.size + 1, trees.no_record)
-  for position, (_, link) in used { renumbered[link] = Link(position + 1) }
-
-  encoding.encode(
-    used.map(((record, _)) => record),
-    tree.nodes.map(node => renumber_both(node, renumbered, dropped)),
-    renumber_both(roots, renumbered, dropped),
-  )
 }
 
-fn renumber_both(node: Node, leaves: [Link], dropped: Size) -> Node {
-  [renumber(node[0], leaves, dropped), renumber(node[1], leaves, dropped)]
-}
-
-fn renumber(link: Link, leaves: [Link], dropped: Size) -> Link {
-  if link < leaves.size { leaves[link] } else { Link(link - dropped) }
-}
-
-spec fn are_foldable(entries: [Entry], record_count: Int) -> Bool {
-  every entry in entries {
-    paths.is_trimmed(entry.prefix) and 1 <= entry.record <= record_count
+// Lengths are counted from the end, so that an IPv4 prefix and its IPv6 form are equally long.
+spec fn is_narrowest(given: [Given], visitor: Addr, prefix: Net) -> Bool {
+  every other in given {
+    if other.prefix.contains(visitor) { host_bits(prefix) <= host_bits(other.prefix) }
   }
+}
+
+pub spec fn has_conflict(given: [Given]) -> Bool {
+  any a in given {
+    any b in given { disagree(a, b) }
+  }
+}
+
+// Whether one block of addresses has two records.
+spec fn disagree(a: Given, b: Given) -> Bool {
+  family_for(a.prefix) == family_for(b.prefix)
+    and prefix_for(a.prefix) == prefix_for(b.prefix)
+    and a.record != b.record
 }

@@ -285,7 +285,15 @@ pub proof fn unmapping_is_right(net: Net, plain: Net) {
   }
 }
 
-// A twin is inside the mapped range, where no lookup goes, and only its own prefix has that twin.
+pub proof fn twins_differ(a: Prefix, b: Prefix) {
+  claim a.mapped_twin() is none or a.mapped_twin() != b.mapped_twin() or a == b
+
+  prove if a.low >> 32 == b.low >> 32 and a.low | (0xffff << 32) == b.low | (0xffff << 32) {
+    a.low == b.low
+  } by bits
+}
+
+// A twin is inside the mapped range, where no lookup goes.
 pub proof fn twin_is_mapped(family: Family, prefix: Prefix, twin: Prefix) {
   require is_block(family, prefix), prefix.mapped_twin() == twin
   claim is_mapped(family, twin) and is_trimmed(twin)
