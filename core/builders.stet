@@ -48,11 +48,13 @@ pub fn Builder.add(edit self, prefix: Net, record: [u8]) fails TooLarge {
 
   // The proofs rely on this. std makes no other networks, but its type doesn't say so.
   if Net.new(prefix.first, prefix.prefix_length) != prefix { panic("a malformed network") }
-  prove paths.is_proper(prefix)
 
   position = find_or_add(edit @records, record)
+
+  // A new record doesn't change what either family's entries mean.
   proof stays_faithful(@given, old @records, @records, @entries[0], :v4)
   proof stays_faithful(@given, old @records, @records, @entries[1], :v6)
+
   link = Link.of(position + 1) else fail TooLarge {}
   net = prefixes.unmapped(prefix)
   path = prefixes.of_net(net)
@@ -130,14 +132,11 @@ fn fold_family(edit tree: Tree, take entries: List<Entry>, family: Family) -> Li
   }
 
   trees.sort(edit entries)
-  prove every entry in entries { (old entries).has(entry) }
-  prove every entry in old entries { entries.has(entry) }
   refuse_conflicts(entries, family)
   prove every path: Prefix {
     is_best(old entries, path, trees.last_match(entries, trees.no_record, path))
   } by {
     last_match_is_best(entries, tree.record_count, path)
-    order_is_ignored(entries, old entries, path, trees.last_match(entries, trees.no_record, path))
   }
 
   tree.fold(entries)
@@ -148,12 +147,6 @@ fn refuse_conflicts(sorted: [Entry], family: Family) fails Conflict {
   claim fails == entries_conflict(sorted)
 
   for i in 1..sorted.size {
-    invariant every b in 0..min(i, sorted.size) {
-      every a in 0..b {
-        sorted[a].prefix != sorted[b].prefix or sorted[a].record == sorted[b].record
-      }
-    }
-
     if sorted[i].prefix == sorted[i - 1].prefix and sorted[i].record != sorted[i - 1].record {
       fail Conflict { prefix: sorted[i].prefix.to_net(family) }
     }

@@ -17,9 +17,6 @@ pub fn check_records(stored: Sections) fails Damaged {
   }
 
   for i in 0..stored.record_count {
-    invariant every link in 1..=i { is_in_place(stored, link) }
-    invariant every link in 2..=i { follows_last_record(stored, link) }
-
     link = Link(i + 1)
     if not (stored.offset(link - 1) <= stored.offset(link) <= stored.records_size) {
       fail :bad_records

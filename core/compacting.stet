@@ -25,8 +25,6 @@ fn compact(records: Records, tree: Tree, roots: Node) -> Table {
   }
 
   proof tables.reads_back(table, kept, nodes, new_roots)
-  prove keeps_records(records, is_used, leaves, kept)
-  prove keeps_nodes(tree.nodes, is_used, leaves, dropped, nodes)
   prove every visitor: Addr {
     trees.record_in(kept, nodes, new_roots, visitor)
       == record_named(records, leaf_for(tree, roots, visitor))
@@ -57,10 +55,7 @@ fn mark_used(tree: Tree, roots: Node) -> List<Bool> {
   var is_used = List.filled(Int(tree.record_count) + tree.nodes.size + 1, false)
   is_used[roots[0]] = true
   is_used[roots[1]] = true
-  for i, node in tree.nodes {
-    invariant are_marked(is_used, roots)
-      and every done in 0..i { are_marked(is_used, tree.nodes[done]) }
-
+  for node in tree.nodes {
     is_used[node[0]] = true
     is_used[node[1]] = true
   }
@@ -74,8 +69,6 @@ fn sort_used(records: Records, is_used: [Bool]) -> List<Used> {
 
   var used = List<Used>()
   for position in 0..records.size {
-    invariant used.size <= position and lists_used(records, is_used, used, position)
-
     if is_used[position + 1] {
       used.push(Used { record: records.key_at(position), link: position + 1 })
     }
@@ -92,12 +85,7 @@ fn number_leaves(record_count: Size, used: [Used]) -> List<Link> {
   claim every each in used { is_numbered(result, used, each.link) }
 
   var leaves = List.filled(record_count + 1, trees.no_record)
-  for position, each in used {
-    invariant leaves[0] == trees.no_record
-      and every done in 0..position { is_numbered(leaves, used, used[done].link) }
-
-    leaves[each.link] = Link(position + 1)
-  }
+  for position, each in used { leaves[each.link] = Link(position + 1) }
 
   leaves
 }

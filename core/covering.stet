@@ -49,18 +49,11 @@ proof fn roots_hold_everything(stored: Sections, coverage: [Coverage]) {
   claim every visitor: Addr {
     holds(whole(stored, :v4), visitor) != holds(whole(stored, :v6), visitor)
   }
-
-  paths.trimmed_as_words(prefixes.everything)
 }
 
 proof fn mapped_range_holds_nothing(stored: Sections, coverage: [Coverage], subtree: Subtree) {
   require is_due(stored, coverage, subtree), subtree.prefix == prefixes.mapped_range
   claim every visitor: Addr { not holds(subtree, visitor) }
-
-  prove every visitor: Addr { not holds(subtree, visitor) } by {
-    paths.mapped_addresses(visitor)
-    paths.mapped_addresses(visitor.unmapped())
-  }
 }
 
 proof fn halves_are_due(stored: Sections, coverage: [Coverage], subtree: Subtree) {
@@ -80,8 +73,6 @@ proof fn halves_are_due(stored: Sections, coverage: [Coverage], subtree: Subtree
   walks.node_splits(stored, family, prefix, link, 1)
   paths.half_adds_a_bit(prefix, 0)
   paths.half_adds_a_bit(prefix, 1)
-  walks.same_bits_same_link(stored, family, prefix, prefix.half(0), prefix.length)
-  walks.same_bits_same_link(stored, family, prefix, prefix.half(1), prefix.length)
 }
 
 proof fn coverage_is_inherited(
@@ -100,8 +91,6 @@ proof fn coverage_is_inherited(
 
   if later > depth {
     coverage_is_inherited(stored, coverage, family, path, depth, later - 1)
-    link = descend(stored, family, path, later - 1)
-    prove if walks.is_node(stored, link) { sums_up(stored, coverage, link) }
   }
 }
 
@@ -161,7 +150,6 @@ proof fn has_an_unlabeled_address(
     walks.leaf_is_uniform(stored, family, prefix, link)
   } else {
     walks.node_splits(stored, family, prefix, link, 0)
-    prove sums_up(stored, coverage, link)
     bit = if coverage.get(stored.child(link, 0)) != :full { 0 } else { 1 }
     walks.node_splits(stored, family, prefix, link, bit)
     paths.half_adds_a_bit(prefix, bit)
@@ -186,13 +174,11 @@ proof fn block_is_widest(stored: Sections, coverage: [Coverage], subtree: Subtre
   paths.has_its_first_address(family, prefix)
   paths.block_around(paths.first_address(family, prefix), prefix.length, block)
   paths.same_bits_same_prefix(prefix, prefixes.of_net(block))
-  paths.length_is_ignored(prefix, prefixes.of_address(block.first))
   if widened(block) is some(wider) {
     paths.block_around(block.first, prefix.length - 1, wider)
     parent = prefixes.of_net(wider)
     walks.same_bits_same_link(stored, family, parent, prefix, parent.length)
     node = descend(stored, family, parent, parent.length)
     has_an_unlabeled_address(stored, coverage, family, parent, node)
-    prove wider.contains(unlabeled(stored, coverage, family, parent, node))
   }
 }

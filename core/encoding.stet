@@ -72,7 +72,6 @@ pub fn encode(records: [[u8]], nodes: [Node], roots: Node) -> List<u8> {
   spec through_offsets = output
 
   write_records(edit output, records)
-  spec through_records = output
 
   output.put_le64(crc.crc64(0, output))
   proof header_is_kept(header, output)
@@ -90,9 +89,6 @@ pub fn encode(records: [[u8]], nodes: [Node], roots: Node) -> List<u8> {
     layout.offset_width(),
     layout.offset_count(),
   )
-  prove has_links(output, layout, nodes, roots)
-  prove has_offsets(output, layout, records)
-  proof records_are_kept(through_records, output, layout.records_start(), records)
   output
 }
 
@@ -101,12 +97,7 @@ fn find_offsets(records: [[u8]]) -> List<Int> {
   claim every i, offset in result { offset == offset_of(records, i) }
 
   var offsets: List<Int> = [0]
-  for i, record in records {
-    invariant offsets.size == i + 1
-      and every at, offset in offsets { offset == offset_of(records, at) }
-
-    offsets.push(offsets[i] + record.size)
-  }
+  for i, record in records { offsets.push(offsets[i] + record.size) }
 
   offsets
 }
@@ -127,13 +118,7 @@ fn write_records(edit output: List<u8>, records: [[u8]]) {
   claim output.size == old output.size + offset_of(records, records.size)
   claim has_records(output, old output.size, records, records.size)
 
-  for i, record in records {
-    invariant (old output).is_prefix_of(output)
-      and output.size == old output.size + offset_of(records, i)
-    invariant has_records(output, old output.size, records, i)
-
-    output.extend(record)
-  }
+  for record in records { output.extend(record) }
 }
 
 // Whether the bytes have these records, nodes and roots, each where the format puts it.
@@ -195,9 +180,4 @@ pub spec fn offset_of(records: [[u8]], index: Int) -> Int {
 proof fn header_is_kept(header: [u8], bytes: [u8]) {
   require header.size == header_size, header.is_prefix_of(bytes)
   claim layout_in(bytes) == layout_in(header)
-}
-
-proof fn records_are_kept(bytes: [u8], longer: [u8], start: Int, records: [[u8]]) {
-  require bytes.is_prefix_of(longer), has_records(bytes, start, records, records.size)
-  claim has_records(longer, start, records, records.size)
 }

@@ -80,7 +80,6 @@ pub proof fn wider_comes_first(a: Prefix, b: Prefix) {
   claim a.length <= b.length
 
   paths.agree_as_words(b, a, b.length)
-  paths.trimmed_as_words(b)
   ip_begun_so(b.high, b.low, b.length)
   prove a.high & ip_mask(b.length) <= a.high and a.low & ip_mask(Int(b.length) - 64) <= a.low
 }
@@ -137,14 +136,6 @@ proof fn matches_in_turn(entries: [Entry], cut: Int, inherited: Link, path: Pref
   }
 }
 
-proof fn no_match(entries: [Entry], inherited: Link, path: Prefix) {
-  require every entry in entries { not covers(entry.prefix, path) }
-  claim last_match(entries, inherited, path) == inherited
-  decreases entries.size
-
-  if entries.size > 0 { no_match(entries[..entries.size - 1], inherited, path) }
-}
-
 proof fn only_one_half_matches(
   entries: [Entry],
   middle: Int,
@@ -159,16 +150,6 @@ proof fn only_one_half_matches(
   claim last_match(entries, record, path) == last_match(half, record, path)
 
   matches_in_turn(entries, middle, record, path)
-  if bit_of(path, depth) == 0 {
-    no_match(entries[middle..], last_match(entries[..middle], record, path), path)
-  } else {
-    no_match(entries[..middle], record, path)
-  }
-}
-
-proof fn leaf_is_folded(record_count: Int, nodes: [Node], depth: Int, record: Link) {
-  require record <= record_count
-  claim is_folded(record_count, nodes, record, [], depth, record)
 }
 
 proof fn handing_down_is_folding(
@@ -184,16 +165,6 @@ proof fn handing_down_is_folding(
   require hands_down(entries, count, depth, inherited, record)
   require is_folded(record_count, nodes, link, entries[count..], depth, record)
   claim is_folded(record_count, nodes, link, entries, depth, inherited)
-
-  prove every path: Prefix {
-    if is_on_the_way(entries, path, depth) {
-      walk(record_count, nodes, link, path, depth) == last_match(entries, inherited, path)
-    }
-  } by {
-    matches_in_turn(entries, count, inherited, path)
-    prove last_match(entries[..count], inherited, path) == record
-    prove is_on_the_way(entries[count..], path, depth)
-  }
 }
 
 proof fn joining_is_folding(
@@ -219,8 +190,6 @@ proof fn joining_is_folding(
     }
   } by {
     only_one_half_matches(entries, middle, depth, record, path)
-    prove walk(record_count, nodes, link, path, depth)
-      == walk(record_count, nodes, halves[bit_of(path, depth)], path, depth + 1)
   }
 }
 

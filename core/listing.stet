@@ -60,12 +60,11 @@ pub fn start(stored: Sections, has_label: fn([u8]) -> Bool) -> Blocks {
     coverage.push(if has_label(stored.record(Link(i + 1))) { :full } else { :empty })
   }
 
-  spec leaves = coverage
-
   // Children come before their parents, so one pass is enough.
   for i in 0..stored.node_count {
     invariant coverage.size == Int(stored.record_count) + 1 + i
-    invariant every leaf in 0..=stored.record_count { coverage[leaf] == leaves[leaf] }
+
+    // Each node so far has the coverage that its children add up to.
     invariant every done in Int(stored.record_count) + 1..coverage.size {
       sums_up(stored, coverage, done)
     }

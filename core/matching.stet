@@ -80,11 +80,6 @@ proof fn adding_is_faithful(
     }
 
   claim is_faithful(given + [added], records, more, family)
-
-  prove (given + [added])[given.size] == added
-  prove every i in 0..given.size { (given + [added])[i] == given[i] }
-  prove every i in 0..entries.size { more[i] == entries[i] }
-  prove family_for(added.prefix) != family or stands_for(records, more[entries.size], added)
 }
 
 // Whether the leaf is the record of an entry that covers the path, and no longer one does.
@@ -122,20 +117,10 @@ proof fn last_match_is_best(entries: [Entry], record_count: Int, path: Prefix) {
           trees.wider_comes_first(entries[i].prefix, last.prefix)
         }
       }
-
-      prove none_is_longer(entries, path, last.prefix.length)
     } else {
       last_match_is_best(entries[..entries.size - 1], record_count, path)
     }
   }
-}
-
-proof fn order_is_ignored(a: [Entry], b: [Entry], path: Prefix, leaf: Link) {
-  require is_permutation(a, b), is_best(a, path, leaf)
-  claim is_best(b, path, leaf)
-
-  prove every entry in a { b.has(entry) }
-  prove every entry in b { a.has(entry) }
 }
 
 proof fn twins_are_apart(a: Net, b: Net) {
@@ -184,13 +169,6 @@ proof fn best_is_longest_match(
       paths.mapped_block_is_empty(family, mapped, visitor)
     }
   }
-
-  prove every each in given {
-    if each.prefix.contains(visitor)
-        and none_is_longer(entries, path, prefix_for(each.prefix).length) {
-      is_narrowest(given, visitor, each.prefix)
-    }
-  }
 }
 
 spec fn entries_conflict(entries: [Entry]) -> Bool {
@@ -221,15 +199,6 @@ proof fn conflicts_are_the_same(
     }
   } by {
     twins_are_apart(a.prefix, b.prefix)
-  }
-
-  prove every a in entries {
-    every b in entries {
-      if record_named(records, a.record) is some(record)
-          and record_named(records, b.record) == record {
-        a.record == b.record
-      }
-    }
   }
 }
 

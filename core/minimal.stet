@@ -42,8 +42,6 @@ fn check_all_used(stored: Sections, parents: [u8]) fails Damaged {
   claim if succeeds { is_all_used(stored) }
 
   for link in 1..parents.size {
-    invariant every done in 1..link { is_used(stored, done) }
-
     if parents[link] == 0 and link != stored.root(:v4) and link != stored.root(:v6) {
       fail if link <= stored.record_count { :bad_records } else { :bad_tree }
     }
@@ -165,8 +163,6 @@ proof fn child_is_reached(stored: Sections, node: Link, bit: Bit) {
   } by {
     walks.node_splits(stored, place.family, place.prefix, node, 0)
     walks.node_splits(stored, place.family, place.prefix, node, bit)
-    side = if stored.child(node, 0) == child { 0 } else { 1 }
-    reached_at(stored, Place { ..place, prefix: place.prefix.half(side) }, child)
   }
 }
 
@@ -204,7 +200,6 @@ pub proof fn some_address_has(stored: Sections, leaf: Link) {
   } by {
     paths.has_its_first_address(place.family, place.prefix)
     walks.leaf_is_uniform(stored, place.family, place.prefix, leaf)
-    prove walks.leaf_of(stored, paths.first_address(place.family, place.prefix)) == leaf
   }
 }
 

@@ -33,10 +33,7 @@ pub inline fn write(edit output: List<u8>, count: Size, width: Width, number_at:
 
   var pending = u64(0), pending_bits = 0
   for index in 0..count {
-    invariant output.size == end + slack and start <= at and (old output).is_prefix_of(output)
     invariant 0 <= pending_bits < 8 and 8 * at + pending_bits == 8 * start + index * width
-    invariant low_bits.is_clean_word(pending, pending_bits)
-    invariant pending_bits == 0 or output[at] == byte_of(pending, 0)
     invariant every i in 0..index {
       written_number(output, at, pending, 8 * start + i * width, width) == number_at(i)
     }
@@ -49,7 +46,6 @@ pub inline fn write(edit output: List<u8>, count: Size, width: Width, number_at:
   spec whole = output
   output.truncate(end)
   prove every i in 0..count { number_in(output, start, width, i) == number_at(i) } by {
-    prove (i + 1) * width <= count * width
     all_is_stored(output, whole, at, pending, pending_bits, 8 * start + i * width, width)
   }
 }
@@ -81,9 +77,7 @@ inline fn append(
   prove number < 1 << width
   low_bits.add_bits(edit pending, edit pending_bits, number, width)
   spec word = pending
-  spec count = pending_bits
   low_bits.flush_bytes(edit output, edit at, edit pending, edit pending_bits)
-  prove byte_of(word, count / 8) == byte_of(word >> (count & 56), 0) by bits
   proof low_bits.matching_bits_give_same_number(
     output,
     at,
@@ -132,14 +126,9 @@ proof fn all_is_stored(
     low_bits.bit_at(output, i) == low_bits.written_bit(whole, at, pending, i)
   } by {
     if i >= 8 * at {
-      prove i / 8 == at and i % 8 == i - 8 * at
       prove Int(byte_of(pending, 0) >> (i % 8)) % 2 == Int(has_bit(pending, i % 8)) by bits
-    } else {
-      prove output[i / 8] == whole[i / 8]
     }
   }
-
-  low_bits.written_number_reads_back(output, whole, at, pending, position, width)
 }
 
 // Returns a number from the run that starts at the byte `start`.
@@ -172,13 +161,6 @@ pub proof fn later_bytes_dont_matter(
   require bytes.is_prefix_of(longer), start + size(count, width) <= bytes.size
   claim every i in 0..count {
     number_in(longer, start, width, i) == number_in(bytes, start, width, i)
-  }
-
-  prove every i in 0..count {
-    number_in(longer, start, width, i) == number_in(bytes, start, width, i)
-  } by {
-    prove (i + 1) * width <= count * width
-    low_bits.slice_has_same_number(longer, 0, bytes.size, 8 * start + i * width, width)
   }
 }
 

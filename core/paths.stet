@@ -54,18 +54,6 @@ pub proof fn half_adds_a_bit(prefix: Prefix, bit: Bit) {
   claim is_trimmed(prefix.half(bit)) and prefix.half(bit).length == prefix.length + 1
   claim agree(prefix, prefix.half(bit), prefix.length)
   claim bit_of(prefix.half(bit), prefix.length) == bit
-
-  prove every i in 0..128 {
-    bit_of(prefix.half(bit), i) == if i == prefix.length { bit } else { bit_of(prefix, i) }
-  } by {
-    half_sets_a_bit(prefix, bit, i)
-  }
-}
-
-proof fn half_sets_a_bit(prefix: Prefix, bit: Bit, i: Int) {
-  require prefix.length < 128, 0 <= i < 128
-  claim bit_of(prefix.half(bit), i)
-    == if i == prefix.length and bit == 1 { 1 } else { bit_of(prefix, i) } by bits
 }
 
 // Whether the block is ::ffff:0:0/96 or a part of it, and so has no address that a lookup would
@@ -100,11 +88,7 @@ pub proof fn top_bits_are_right(path: Prefix, count: Int) {
   claim path.top_bits(count) == top_bits_of(path, count)
   decreases count
 
-  if count > 0 {
-    top_bits_are_right(path, count - 1)
-    bit_is_right(path, count - 1)
-    prove path.top_bits(count) == 2 * path.top_bits(count - 1) + path.bit(count - 1) by bits
-  }
+  if count > 0 { top_bits_are_right(path, count - 1) }
 }
 
 pub proof fn same_bits_same_prefix(a: Prefix, b: Prefix) {
@@ -116,8 +100,6 @@ pub proof fn same_bits_same_prefix(a: Prefix, b: Prefix) {
 
 pub proof fn mapped_range_bits() {
   claim is_trimmed(mapped_range) and bit_of(mapped_range, 95) == 1
-
-  trimmed_as_words(mapped_range)
 }
 
 pub proof fn has_its_first_address(family: Family, prefix: Prefix) {
@@ -151,11 +133,9 @@ pub proof fn block_around(address: Addr, length: Int, block: Net) {
     bit_of(of_net(block), i) == bit_of(of_address(block.first), i)
   }
 
-  prove covers(of_net(block), of_address(address))
   mapped_addresses(address)
   mapped_addresses(block.first)
   mapped_range_bits()
-  prove block.first.unmapped() == block.first
   prove every visitor: Addr {
     block.contains(visitor) == is_in(visitor, family_of(address), of_net(block))
   } by {
@@ -167,8 +147,6 @@ pub proof fn mapped_addresses(address: Addr) {
   claim (address.unmapped() != address)
     == (address is :v6(_, _) and covers(mapped_range, of_address(address)))
   claim address.unmapped().unmapped() == address.unmapped()
-
-  agree_as_words(mapped_range, of_address(address), 96)
 }
 
 proof fn v4_at_the_top(a: u32, b: u32, depth: Int) {
@@ -176,13 +154,6 @@ proof fn v4_at_the_top(a: u32, b: u32, depth: Int) {
   claim ip_within(0, u64(a), 0, u64(b), 96 + depth)
     == ip_within(u64(a) << 32, 0, u64(b) << 32, 0, depth)
   claim ip_begins(0, u64(a), 96 + depth) == ip_begins(u64(a) << 32, 0, depth)
-
-  prove if depth > 0 {
-    ((u64(a) ^ u64(b)) >> (32 - depth) == 0)
-      == (((u64(a) << 32) ^ (u64(b) << 32)) >> (64 - depth) == 0)
-  } by bits
-
-  prove (depth == 32 or u64(a) <<% (32 + depth) == 0) == ((u64(a) << 32) <<% depth == 0) by bits
 }
 
 pub proof fn shares_prefix_by_bits(a: Addr, b: Addr, depth: Int) {
@@ -190,7 +161,6 @@ pub proof fn shares_prefix_by_bits(a: Addr, b: Addr, depth: Int) {
   claim addr.shares_prefix(a, depth, b)
     == (family_of(a) == family_of(b) and agree(of_address(a), of_address(b), depth))
 
-  agree_as_words(of_address(a), of_address(b), depth)
   if a is :v4(x) and b is :v4(y) { v4_at_the_top(x, y, depth) }
 }
 
@@ -200,7 +170,6 @@ pub proof fn start_by_bits(first: Addr, length: Int) {
     == is_trimmed(Prefix { ..of_address(first), length: u8(length) })
 
   trimmed_as_words(Prefix { ..of_address(first), length: u8(length) })
-  if first is :v4(x) { v4_at_the_top(x, x, length) }
 }
 
 pub proof fn contains_by_bits(net: Net, visitor: Addr) {
@@ -277,10 +246,8 @@ pub proof fn unmapping_is_right(net: Net, plain: Net) {
   claim family_of(plain.first) == family_for(net) and of_net(plain) == prefix_for(net)
 
   network_is_a_block(net)
-  mapped_addresses(net.first)
   if net.first.unmapped() != net.first {
     block_around(net.first.unmapped(), net.prefix_length - 96, plain)
-    length_is_ignored(prefix_for(net), path_of(net.first))
     same_bits_same_prefix(of_net(plain), prefix_for(net))
   }
 }
@@ -298,9 +265,7 @@ pub proof fn twin_is_mapped(family: Family, prefix: Prefix, twin: Prefix) {
   require is_block(family, prefix), prefix.mapped_twin() == twin
   claim is_mapped(family, twin) and is_trimmed(twin)
 
-  agree_as_words(mapped_range, twin, 96)
   trimmed_as_words(prefix)
-  trimmed_as_words(twin)
   prove prefix.length == 128
     or twin.low <<% (prefix.length - 64) == prefix.low <<% (prefix.length - 64) by bits
 }
@@ -309,6 +274,7 @@ pub proof fn mapped_block_is_empty(family: Family, prefix: Prefix, visitor: Addr
   require is_mapped(family, prefix)
   claim not is_in(visitor, family, prefix)
 
+  // A lookup unmaps its address first, and what that gives is never in the mapped range.
   mapped_addresses(visitor)
   mapped_addresses(visitor.unmapped())
 }

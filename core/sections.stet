@@ -165,6 +165,4 @@ pub proof fn record_reads_back(
   claim link <= records.size and stored.record(link) == records[link - 1]
 
   prove stored.offset(link - 1) == encoding.offset_of(records, link - 1)
-  prove stored.offset(link) == encoding.offset_of(records, link)
-  prove appears_at(stored.bytes, records[link - 1], stored.records_start + stored.offset(link - 1))
 }

@@ -78,6 +78,7 @@ fn find_shortcuts(stored: Sections, family: Family, bits: ShortcutBits) -> List<
       invariant every found in next { is_sound(stored, family, depth + 1, found) }
       invariant every at, found in next { is_right(stored, family, depth + 1, at, found) }
 
+      // Each half's shortcut is on all the paths into that half.
       proof step_is_right(stored, family, depth, i, shortcut, 0)
       proof step_is_right(stored, family, depth, i, shortcut, 1)
 
@@ -121,7 +122,6 @@ pub fn Table.lookup(self, visitor: Addr) -> Found {
   start = @shortcuts[Int(prefixes.family_of(address))][path.top_bits(@shortcut_bits)]
   spec family = prefixes.family_of(address)
   proof paths.top_bits_are_right(path, @shortcut_bits)
-  prove is_right(@stored, family, @shortcut_bits, top_bits_of(path, @shortcut_bits), start)
   var link = start.link, depth = Int(start.depth)
   if not @stored.is_leaf(link) { @stored.prefetch_below(link) }
   while not @stored.is_leaf(link) {
@@ -249,16 +249,6 @@ proof fn step_is_right(
   require 0 <= bits < 32, shortcut.depth <= bits, shortcut.link <= stored.last_link()
   require is_right(stored, family, bits, at, shortcut)
   claim is_right(stored, family, bits + 1, 2 * at + bit, step(stored, shortcut, bit))
-
-  next = step(stored, shortcut, bit)
-  prove every path: Prefix {
-    if top_bits_of(path, bits + 1) == 2 * at + bit {
-      is_on_path(stored, family, path, next.link, next.depth)
-    }
-  } by {
-    prove top_bits_of(path, bits) == at and paths.bit_of(path, bits) == bit
-    prove is_on_path(stored, family, path, shortcut.link, shortcut.depth)
-  }
 }
 
 // Whether there's a sound shortcut for each value of the bits.

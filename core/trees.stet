@@ -92,19 +92,11 @@ fn Tree.fold_block(edit self, entries: [Entry], depth: Int, inherited: Link) -> 
   }
 
   spec count = entries.size - inside.size
-  if inside.is_empty() {
-    proof leaf_is_folded(@record_count, @nodes, depth, record)
-    proof handing_down_is_folding(
-      @record_count, @nodes, record, entries, count, depth, inherited, record,
-    )
-    return record
-  }
+  if inside.is_empty() { return record }
 
   proof rest_is_partitioned(entries, count, depth)
   middle = inside.partition_point(entry => entry.prefix.bit(depth) == 0)
-  prove every entry in inside { entry.prefix.bit(depth) == bit_of(entry.prefix, depth) } by {
-    paths.bit_is_right(entry.prefix, depth)
-  }
+  prove every entry in inside { entry.prefix.bit(depth) == bit_of(entry.prefix, depth) }
 
   prove splits_at(inside, middle, depth)
   proof halves_are_blocks(inside, middle, depth)

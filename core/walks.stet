@@ -108,13 +108,7 @@ pub proof fn node_splits(stored: Sections, family: Family, prefix: Prefix, node:
   paths.half_adds_a_bit(prefix, bit)
   paths.mapped_range_bits()
   same_bits_same_link(stored, family, prefix, half, prefix.length)
-  prove descend(stored, family, half, half.length) == stored.child(node, bit)
-  if half == mapped_range {
-    prove prefix.length == 95 and family == :v6 and bit == 1
-  } else if paths.is_mapped(family, half) {
-    prove half.length == 96
-    paths.same_bits_same_prefix(mapped_range, half)
-  }
+  if paths.is_mapped(family, half) { paths.same_bits_same_prefix(mapped_range, half) }
 }
 
 // Returns an address of the block that doesn't reach this leaf.
@@ -188,22 +182,17 @@ pub proof fn block_is_widest(stored: Sections, visitor: Addr, depth: Int, block:
 
   family = tree_of(visitor)
   leaf = descend(stored, family, path_of(visitor), depth)
-  paths.mapped_addresses(visitor)
   paths.block_around(visitor.unmapped(), depth, block)
-  same_bits_same_link(stored, family, prefixes.of_net(block), path_of(visitor), depth)
   leaf_is_uniform(stored, family, prefixes.of_net(block), leaf)
-  prove is_in(visitor, family, prefixes.of_net(block))
   if paths.widened(block) is some(wider) {
     paths.block_around(block.first, depth - 1, wider)
     parent = prefixes.of_net(wider)
-    paths.length_is_ignored(prefixes.of_net(block), prefixes.of_address(block.first))
     same_bits_same_link(stored, family, parent, path_of(visitor), depth - 1)
     node = descend(stored, family, parent, depth - 1)
     has_another_leaf(stored, family, parent, node, leaf)
     other = other_than(stored, family, parent, node, leaf)
     reaches_a_leaf(stored, other)
     records_differ(stored, min(leaf, leaf_of(stored, other)), max(leaf, leaf_of(stored, other)))
-    prove wider.contains(other)
   }
 }
 
