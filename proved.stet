@@ -1,9 +1,8 @@
 // The spec's promises, proved about the calls that a user makes.
 
 import addr { Addr, Net }
-import ./core/builders { has_conflict, is_longest_match }
 import ./core/paths { host_bits, widened }
-import ./netlabels { Builder, Conflict, Given, Table, TooLarge }
+import ./netlabels { Builder, Conflict, Table, TooLarge }
 
 pub data Route { prefix: Net, record: List<u8> }
 

@@ -142,6 +142,13 @@ pub Blocks is Iterator {
         }
         :partial => {
           proof halves_are_due(@stored, @coverage, subtree)
+
+          // The two halves take one visit fewer than the whole.
+          spec height = 128 - Int(subtree.prefix.length)
+          prove most_visits(height) == 1 + 2 * most_visits(height - 1)
+          prove half(@stored, subtree, 0).prefix.length == subtree.prefix.length + 1
+          prove half(@stored, subtree, 1).prefix.length == subtree.prefix.length + 1
+
           @pending.push(half(@stored, subtree, 1))
           @pending.push(half(@stored, subtree, 0))
         }
