@@ -134,6 +134,12 @@ pub spec fn spells(bytes: [u8], records: [[u8]], nodes: [Node], roots: Node) -> 
     and has_records(bytes, layout.records_start(), records, records.size)
 }
 
+// Whether the last eight bytes are the checksum of all the others.
+pub spec fn matches_checksum(bytes: [u8]) -> Bool {
+  end = bytes.size - 8
+  end >= 0 and crc.crc64_of(0, bytes[..end]) == bytes.load_le64(end)
+}
+
 pub spec fn layout_in(bytes: [u8]) -> Layout? {
   opaque
 

@@ -57,7 +57,9 @@ Damaged is Shown {
 // Checks the header, the size and the checksum.
 pub fn Sections.locate(take bytes: List<u8>) -> Sections fails Damaged {
   claim never panics
-  claim if succeeds { result.bytes == old bytes }
+  claim if succeeds {
+    result.bytes == old bytes and encoding.matches_checksum(old bytes)
+  }
 
   layout = read_header(bytes)
   if layout.size() != bytes.size { fail :wrong_size }

@@ -41,7 +41,9 @@ pub data Found { record: [u8]?, block: Net }
 pub fn Table.open(take bytes: List<u8>) -> Table fails Damaged {
   claim never panics
   claim terminates
-  claim if succeeds { result.bytes() == old bytes }
+  claim if succeeds {
+    result.bytes() == old bytes and encoding.matches_checksum(old bytes)
+  }
 
   stored = Sections.locate(bytes)
   checks.check_records(stored)

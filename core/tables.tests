@@ -46,6 +46,13 @@ test "any flipped bit is noticed" {
   }
 }
 
+test "damage is noticed anywhere in a large record, where only the checksum can show it" {
+  size = 1 << 20
+  var bytes = encoding.encode(["x".repeat(size)], [], [1, 0])
+  bytes[bytes.size - checksum_size - each(1, size / 2, size)] ^= 1
+  expect Table.open(bytes) fails :bad_checksum
+}
+
 test "huge counts are refused before anything is allocated for them" {
   var bytes = sample()
   bytes[8..each(12, 16, 23, 24)].fill(0xff)
