@@ -21,6 +21,9 @@ pub fn table_of(routes: [Route]) -> Table fails Conflict | TooLarge {
     }
   }
 
+  // Up to this many routes always fit.
+  claim if fails TooLarge(_) { routes.size > 16_000_000 }
+
   var builder = Builder.new()
   for i, route in routes {
     invariant builder.given.size == i

@@ -22,6 +22,7 @@ pub type Builder {
   claim are_foldable(@entries[0], @records.size) and are_foldable(@entries[1], @records.size)
   claim is_faithful(@given, @records, @entries[0], :v4)
   claim is_faithful(@given, @records, @entries[1], :v6)
+  claim @records.size <= @given.size and @entries[0].size + @entries[1].size <= 2 * @given.size
 
 type Records = Map<List<u8>, ()>
 
@@ -45,6 +46,7 @@ pub fn Builder.new() -> Builder {
 pub fn Builder.add(edit self, prefix: Net, record: [u8]) fails TooLarge {
   spec added = Given { prefix, record }
   claim @given == if succeeds { old @given + [added] } else { old @given }
+  claim succeeds or @given.size >= (1 << 32) - 1
 
   // The proofs rely on this. std makes no other networks, but its type doesn't say so.
   if Net.new(prefix.first, prefix.prefix_length) != prefix { panic("a malformed network") }
@@ -93,6 +95,9 @@ pub fn Builder.build(take self) -> Table fails Conflict | TooLarge {
   claim if succeeds { not has_conflict(old @given) }
   claim if fails Conflict(_) { has_conflict(old @given) }
 
+  // A prefix takes at most a record and 256 nodes, so this many always fit.
+  claim if old @given.size <= 16_000_000 { succeeds == not has_conflict(old @given) }
+
   spec given = @given
   spec before = @entries
   proof conflicts_are_the_same(given, @records, before[0], :v4)
@@ -123,6 +128,8 @@ fn fold_family(edit tree: Tree, take entries: List<Entry>, family: Family) -> Li
     fails Conflict | TooLarge {
   proved require are_foldable(entries, tree.record_count)
   claim tree.record_count == old tree.record_count and (old tree.nodes).is_prefix_of(tree.nodes)
+  claim tree.nodes.size <= old tree.nodes.size + 128 * old entries.size
+  claim if fails TooLarge(_) { tree.is_full() }
   claim (fails Conflict(_)) == entries_conflict(old entries)
   claim if succeeds { result <= tree.record_count + tree.nodes.size }
   claim if succeeds {

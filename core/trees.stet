@@ -57,6 +57,7 @@ pub fn Tree.fold(edit self, entries: [Entry]) -> Link fails TooLarge {
   }
 
   claim @record_count == old @record_count and (old @nodes).is_prefix_of(@nodes)
+  claim @nodes.size <= old @nodes.size + 128 * entries.size and (succeeds or @is_full())
   claim if succeeds { result <= @record_count + @nodes.size }
   claim if succeeds {
     every path: Prefix {
@@ -77,6 +78,7 @@ fn Tree.fold_block(edit self, entries: [Entry], depth: Int, inherited: Link) -> 
   proved require inherited <= @record_count
     and every entry in entries { entry.record <= @record_count }
   claim @record_count == old @record_count and (old @nodes).is_prefix_of(@nodes)
+  claim @nodes.size <= old @nodes.size + (128 - depth) * entries.size and (succeeds or @is_full())
   claim if succeeds { result <= @record_count + @nodes.size }
   claim if succeeds {
     is_folded(@record_count, @nodes, result, entries, depth, inherited)
@@ -129,6 +131,7 @@ fn Tree.fold_block(edit self, entries: [Entry], depth: Int, inherited: Link) -> 
 fn Tree.join(edit self, lower: Link, upper: Link) -> Link fails TooLarge {
   proved require max(lower, upper) <= @record_count + @nodes.size
   claim @record_count == old @record_count and (old @nodes).is_prefix_of(@nodes)
+  claim @nodes.size <= old @nodes.size + 1 and (succeeds or @is_full())
   claim if succeeds { joins(@record_count, @nodes, result, [lower, upper]) }
 
   // Two equal halves that are nodes still need a parent, to use up a bit of the address.
@@ -151,6 +154,9 @@ fn Tree.join(edit self, lower: Link, upper: Link) -> Link fails TooLarge {
 
 // Returns none if the link is a leaf.
 pub fn Tree.node(self, link: Int) -> Node? { @nodes.get(link - @record_count - 1) }
+
+// Whether every link is taken.
+pub spec fn Tree.is_full(self) -> Bool { @record_count + @nodes.size == (1 << 32) - 1 }
 
 pub spec fn children_come_first(record_count: Int, nodes: [Node]) -> Bool {
   every i, node in nodes { node[0] <= record_count + i and node[1] <= record_count + i }
