@@ -1,20 +1,7 @@
 # Notes
 
 ## Open questions about the spec
-- **What if one prefix is given two different records?** Letting the first or the last win would make
-  the order matter, which the spec forbids. So the build is refused, and names the prefix.
-- **Is a label a whole record, or a part of one, such as its region?** Either. A caller can list the
-  blocks of one record, or of all the records that pass a test.
-- **Is ::ffff:192.0.2.1 the same visitor as 192.0.2.1?** Yes, since a dual-stack socket reports IPv4
-  visitors in that form. A block "contains" an address just when std's `addr.Net.contains` says so.
-- **May an IPv6 block reach across ::ffff:0:0/96?** It does now, since it doesn't contain those
-  addresses. With ::/0 as "a" and ::ffff:0:0/96 as "b", "a" is listed as ::/0 and "b" as 0.0.0.0/0.
-  And ::fffe:0:0/96 on its own is reported as ::fffe:0:0/95. A firewall that only compares leading
-  bits would let such a block match every IPv4 visitor in ::ffff: form. The alternative is to cut that
-  range out of every block, which would turn ::/0 into 96 blocks.
-- **Will anyone list every label?** The spec says "any one", so each listing makes its own pass over
-  the table, and listing them all takes records times nodes. The alternative is a new call that
-  returns every block with its record in one walk.
+None.
 
 ## Rules that must always hold
 1. An address gets the record of the longest prefix that contains it, and none if no prefix does.
@@ -24,6 +11,10 @@
    joined.
 5. No subtree or record is stored twice, and no link is a bit wider than it has to be.
 6. A damaged file is refused when I open it. No bytes can crash or hang a lookup.
+7. After an overlay, every address has my correction if I made one, no record if I erased it, and
+   otherwise what it had. The table is the same, to the byte, as if I had built it afresh.
+8. The changes miss no address that moved, and name none that didn't.
+9. The whole listing agrees with the lookup of every address.
 
 ## Other rules
 - Adding a prefix again with the same record changes nothing. An IPv4 prefix and its ::ffff: form are
@@ -35,3 +26,11 @@
 - Opening also refuses a table with a good checksum if it stores a node twice, has a record or a node
   that no address leads to, or gives ::ffff:0:0/96 other contents than ::fffe:0:0/96 in its IPv6 tree.
 - The checksum catches damage, but doesn't show who wrote a table.
+- A change's block has one old answer and one new answer throughout, and no wider block would do.
+- Tables with the same answers have no changes, even if their bytes differ.
+- No listed block lies within ::ffff:0:0/96, but an IPv6 block may reach across it. So ::fffe:0:0/96
+  on its own is reported as ::fffe:0:0/95.
+- Any record can be an overlay's eraser, even the empty one. It only erases in the upper table.
+- An overlay, the whole listing and the changes each take seconds at most for a million routes. If a
+  tiny table stands for more blocks than could be listed, an overlay, the next block and the next
+  change still take only a moment.
