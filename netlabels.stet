@@ -7,6 +7,7 @@
 pub module
 
 import ./core/builders
+import ./core/changes
 import ./core/listing
 import ./core/sections
 import ./core/tables
@@ -16,6 +17,8 @@ pub type Builder = builders.Builder
 pub type Table = tables.Table
 pub type Found = tables.Found
 pub type Blocks = listing.Blocks
+pub type Change = changes.Change
+pub type Changes = changes.Changes
 
 pub type Conflict = builders.Conflict
 pub type TooLarge = trees.TooLarge

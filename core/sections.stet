@@ -1,6 +1,7 @@
 // Reads links and records in place, from the bytes that encoding.stet describes.
 
 import crc
+import ./checks
 import ./encoding { Layout, LinkWidth, RecordsSize, checksum_size, header_size }
 import ./packed { Width }
 import ./prefixes { Bit, Family }
@@ -104,6 +105,13 @@ pub fn Sections.child(self, node: Link, bit: Bit) -> Link {
   @link(2 * (Int(node) - @record_count - 1) + bit)
 }
 
+// Returns the link for one half of a link's block. Both halves of a leaf are that leaf.
+pub fn Sections.half(self, link: Link, bit: Bit) -> Link {
+  proved require link <= @last_link()
+
+  if @is_leaf(link) { link } else { @child(link, bit) }
+}
+
 pub fn Sections.node(self, link: Link) -> Node {
   proved require @record_count < link <= @last_link()
 
@@ -131,6 +139,13 @@ pub fn Sections.record(self, link: Link) -> [u8] {
   claim never panics
 
   @bytes[@records_start + @offset(link - 1)..@records_start + @offset(link)]
+}
+
+// Returns the leaf's record, if it has one.
+pub fn Sections.answer(self, leaf: Link) -> [u8]? {
+  proved require leaf == trees.no_record or checks.is_in_place(self, leaf)
+
+  if leaf == trees.no_record { none } else { @record(leaf) }
 }
 
 // A node's subtree is mostly stored just before it, so its cache misses can all overlap.

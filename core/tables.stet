@@ -1,6 +1,7 @@
 // Answers questions about a table, from its bytes.
 
 import addr { Addr, Net }
+import ./changes { Changes }
 import ./checks
 import ./encoding
 import ./listing { Blocks }
@@ -139,7 +140,7 @@ pub fn Table.lookup(self, visitor: Addr) -> Found {
 
   block = Net.new(address, depth) else never
   proof walks.block_is_widest(@stored, visitor, depth, block)
-  Found { record: if link == trees.no_record { none } else { @stored.record(link) }, block }
+  Found { record: @stored.answer(link), block }
 }
 
 // Lists the fewest blocks that cover just the addresses that have this record. It first makes one
@@ -164,6 +165,14 @@ pub fn Table.blocks_where(self, has_label: fn([u8]) -> Bool) -> Blocks {
   claim every visitor: Addr { result.is_to_come(visitor) == result.has_label(visitor) }
 
   listing.start(@stored, has_label)
+}
+
+// Lists the widest blocks whose answers differ in a newer table, with both answers. It first makes
+// one pass over each table.
+pub fn Table.changes_to(self, newer: Table) -> Changes {
+  from self, newer
+
+  changes.start(@stored, newer.stored)
 }
 
 // Returns each record that some address has, once, in the order of their bytes.

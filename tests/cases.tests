@@ -58,6 +58,28 @@ pub fn draw_with_conflicts(seed: u64) -> List<Given> {
   given
 }
 
+// Returns the prefixes of two tables that have much in common. Each prefix of a draw goes in one,
+// or in both, where it may have different records.
+pub fn draw_two(seed: u64) -> (List<Given>, List<Given>) {
+  var rng = random.new(~seed), first = List<Given>(), second = List<Given>()
+  given = draw(seed)
+  shared = pick(edit rng, [0.0, 0.5, 0.9])
+  for i, each in given {
+    if given[..i].any(earlier => model.is_same_block(earlier.prefix, each.prefix)) { continue }
+    if rng.chance(shared) {
+      first.push(each)
+      record = if rng.chance(0.8) { each.record } else { numbered_record(rng.below(4)) }
+      second.push(Given { prefix: each.prefix, record })
+    } else if rng.chance(0.5) {
+      first.push(each)
+    } else {
+      second.push(each)
+    }
+  }
+
+  (first, second)
+}
+
 // Returns each block that's one bit away from the IPv4-mapped range or from its sibling.
 pub fn near_mapped_range() -> List<Net> {
   var blocks = List<Net>()

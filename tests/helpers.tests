@@ -7,6 +7,11 @@ pub fn net(text: Str) -> Net { addr.parse_net(text) else panic("not a network") 
 
 pub fn address(text: Str) -> Addr { addr.parse(text) else panic("not an address") }
 
+// Writes a record in quotes, so that an empty one shows.
+pub fn quoted(record: [u8]?) -> Text {
+  if record is some(bytes) { "'{bytes.utf8_lossy()}'" } else { "none" }
+}
+
 pub fn build(given: [Given]) -> Table {
   var builder = Builder.new()
   for each in given { builder.add(each.prefix, each.record) }

@@ -1,0 +1,35 @@
+// Tables that open, but that no builder could make.
+
+import arrays
+import netlabels { Table }
+import random
+import ../core/encoding
+import ../core/sections { Sections }
+import ../core/trees { Link, Node }
+
+// Gives "a" to every even IPv6 address and "b" to every odd one, in 128 nodes.
+pub fn even_and_odd() -> Table {
+  nodes: List<Node> = [[1, 2]] + List.filled_by(127, i => [u32(i + 3); 2])
+  Table.open(encoding.encode(["a", "b"], nodes, [0, 130]))
+}
+
+// Returns a table with the same answers, whose nodes are stored in another order.
+pub fn reordered(table: Table, seed: u64) -> Table {
+  stored = Sections.locate(copy table.bytes())
+  first_node = Int(stored.record_count) + 1
+
+  // Each node gets a random rank above its children's.
+  var rng = random.new(seed), ranks = List.filled(first_node, 0)
+  for link in first_node..=stored.last_link() {
+    [lower, upper] = stored.node(Link(link))
+    ranks.push(max(ranks[lower], ranks[upper]) + rng.between(1, 9))
+  }
+
+  order = List.filled_by(ranks.size, link => Link(link)).sorted_by(link => ranks[link])
+  var moved = copy order
+  for position, link in order { moved[link] = Link(position) }
+
+  nodes = order[first_node..].map(link => arrays.map(stored.node(link), child => moved[child]))
+  roots: Node = [moved[stored.root(:v4)], moved[stored.root(:v6)]]
+  Table.open(encoding.encode(table.records(), nodes, roots))
+}
