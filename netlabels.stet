@@ -8,6 +8,7 @@ pub module
 
 import ./core/builders
 import ./core/changes
+import ./core/exporting
 import ./core/listing
 import ./core/sections
 import ./core/tables
@@ -17,6 +18,7 @@ pub type Builder = builders.Builder
 pub type Table = tables.Table
 pub type Found = tables.Found
 pub type Blocks = listing.Blocks
+pub type AllBlocks = exporting.AllBlocks
 pub type Change = changes.Change
 pub type Changes = changes.Changes
 

@@ -4,6 +4,7 @@ import addr { Addr, Net }
 import ./changes { Changes }
 import ./checks
 import ./encoding
+import ./exporting { AllBlocks }
 import ./listing { Blocks }
 import ./minimal
 import ./paths { top_bits_of, widened }
@@ -165,6 +166,13 @@ pub fn Table.blocks_where(self, has_label: fn([u8]) -> Bool) -> Blocks {
   claim every visitor: Addr { result.is_to_come(visitor) == result.has_label(visitor) }
 
   listing.start(@stored, has_label)
+}
+
+// Lists all that lookups can find, each once, including the blocks that have no record.
+pub fn Table.all_blocks(self) -> AllBlocks {
+  from self
+
+  exporting.start(@stored)
 }
 
 // Lists the widest blocks whose answers differ in a newer table, with both answers. It first makes

@@ -1,5 +1,5 @@
 import addr { Addr, Net }
-import netlabels { Builder, Table }
+import netlabels { Builder, Found, Table }
 
 pub data Given { prefix: Net, record: Text }
 
@@ -11,6 +11,8 @@ pub fn address(text: Str) -> Addr { addr.parse(text) else panic("not an address"
 pub fn quoted(record: [u8]?) -> Text {
   if record is some(bytes) { "'{bytes.utf8_lossy()}'" } else { "none" }
 }
+
+pub fn line_for(found: Found) -> Text { "{found.block} {quoted(found.record)}" }
 
 pub fn build(given: [Given]) -> Table {
   var builder = Builder.new()
