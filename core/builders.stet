@@ -24,7 +24,7 @@ pub type Builder {
   claim is_faithful(@given, @records, @entries[1], :v6)
   claim @records.size <= @given.size and @entries[0].size + @entries[1].size <= 2 * @given.size
 
-type Records = Map<List<u8>, ()>
+pub type Records = Map<List<u8>, ()>
 
 pub spec data Given { prefix: Net, record: List<u8> }
 
@@ -77,7 +77,7 @@ pub fn Builder.add(edit self, prefix: Net, record: [u8]) fails TooLarge {
   @given = proof_only(@given + [added])
 }
 
-fn find_or_add(edit records: Records, record: [u8]) -> Int {
+pub fn find_or_add(edit records: Records, record: [u8]) -> Int {
   claim 0 <= result < records.size and record_named(records, result + 1) == record
   claim old records.size <= records.size and keeps_names(old records, records)
 

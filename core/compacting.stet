@@ -4,7 +4,7 @@ part of builders
 
 // Leaves out the records that longer prefixes hide completely, and numbers the rest in sorted
 // order, so that the bytes keep no trace of how the prefixes were given.
-fn compact(records: Records, tree: Tree, roots: Node) -> Table {
+pub fn compact(records: Records, tree: Tree, roots: Node) -> Table {
   proved require tree.record_count == records.size
     and max(roots[0], roots[1]) <= records.size + tree.nodes.size
   claim every visitor: Addr {

@@ -7,10 +7,11 @@ import ./encoding
 import ./exporting { AllBlocks }
 import ./listing { Blocks }
 import ./minimal
+import ./overlays
 import ./paths { top_bits_of, widened }
 import ./prefixes { Bit, Family, Prefix }
 import ./sections { Damaged, Sections }
-import ./trees { Link, Node }
+import ./trees { Link, Node, TooLarge }
 import ./walks { descend }
 
 // A map from addresses to records, which never changes once it's built.
@@ -181,6 +182,13 @@ pub fn Table.changes_to(self, newer: Table) -> Changes {
   from self, newer
 
   changes.start(@stored, newer.stored)
+}
+
+// Returns a new table, in which an address has the upper table's record if it has one there, and
+// otherwise this table's answer. If that upper record is the eraser, the address has none. The
+// bytes are those that a build with the same answers would give.
+pub fn Table.overlaid_with(self, upper: Table, eraser: [u8]? = none) -> Table fails TooLarge {
+  overlays.overlay(@stored, upper.stored, eraser)
 }
 
 // Returns each record that some address has, once, in the order of their bytes.

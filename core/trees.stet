@@ -128,7 +128,7 @@ fn Tree.fold_block(edit self, entries: [Entry], depth: Int, inherited: Link) -> 
 }
 
 // Returns the link for a block with these halves, and adds a node only if there's none like it.
-fn Tree.join(edit self, lower: Link, upper: Link) -> Link fails TooLarge {
+pub fn Tree.join(edit self, lower: Link, upper: Link) -> Link fails TooLarge {
   proved require max(lower, upper) <= @record_count + @nodes.size
   claim @record_count == old @record_count and (old @nodes).is_prefix_of(@nodes)
   claim @nodes.size <= old @nodes.size + 1 and (succeeds or @is_full())

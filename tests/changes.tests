@@ -1,19 +1,13 @@
 import netlabels { Table }
 import ./cases
-import ./helpers { Given, build, net, quoted, table_of }
+import ./helpers { Given, build, changes_between, net, table_of }
 import ./model
 import ./unusual
-
-fn shown(before: Table, after: Table) -> List<Text> {
-  before.changes_to(after).map(change => {
-    "{change.block} {quoted(change.old_record)} to {quoted(change.new_record)}"
-  })
-}
 
 test "each change is the widest block with one old answer and one new one" {
   before = table_of(["10.0.0.0/9 a", "10.128.0.0/9 b", "2001:db8::/32 a"])
   after = table_of(["10.0.0.0/7 c", "10.192.0.0/10 b"])
-  expect shown(before, after) == [
+  expect changes_between(before, after) == [
     "10.0.0.0/9 'a' to 'c'",
     "10.128.0.0/10 'b' to 'c'",
     "11.0.0.0/8 none to 'c'",
@@ -22,27 +16,28 @@ test "each change is the widest block with one old answer and one new one" {
 }
 
 test "records are compared by their bytes, and an empty one isn't none" {
-  expect shown(table_of(["::/0 a"]), table_of(["::/0 b"])) == ["::/0 'a' to 'b'"]
-  expect shown(table_of(["::/0 b"]), table_of(["::/0 b", "0.0.0.0/0 "])) == ["0.0.0.0/0 none to ''"]
+  expect changes_between(table_of(["::/0 a"]), table_of(["::/0 b"])) == ["::/0 'a' to 'b'"]
+  expect changes_between(table_of(["::/0 b"]), table_of(["::/0 b", "0.0.0.0/0 "]))
+    == ["0.0.0.0/0 none to ''"]
 }
 
 test "a change may reach across the mapped range, but is never inside it" {
   empty = table_of([])
-  expect shown(empty, table_of(["::fffe:0:0/96 a"])) == ["::fffe:0:0/95 none to 'a'"]
-  expect shown(empty, table_of(["::fffe:0:0/97 a"])) == ["::fffe:0:0/97 none to 'a'"]
-  expect shown(empty, table_of(["::ffff:0:0/97 a"])) == ["0.0.0.0/1 none to 'a'"]
+  expect changes_between(empty, table_of(["::fffe:0:0/96 a"])) == ["::fffe:0:0/95 none to 'a'"]
+  expect changes_between(empty, table_of(["::fffe:0:0/97 a"])) == ["::fffe:0:0/97 none to 'a'"]
+  expect changes_between(empty, table_of(["::ffff:0:0/97 a"])) == ["0.0.0.0/1 none to 'a'"]
 }
 
 test "tables with the same answers have no changes, even if their bytes differ" {
   table = table_of(["10.0.0.0/8 a", "200.0.0.0/8 b", "2001:db8::/32 c"])
   other = unusual.reordered(table, 1)
   expect other.bytes() != table.bytes()
-  expect shown(table, other).is_empty() and shown(other, table).is_empty()
+  expect changes_between(table, other).is_empty() and changes_between(other, table).is_empty()
 }
 
 test "the next change, or that there's none, comes at once among 2^128 blocks" {
   table = unusual.even_and_odd()
-  expect shown(table, Table.open(copy table.bytes())).is_empty()
+  expect changes_between(table, Table.open(copy table.bytes())).is_empty()
   expect table.changes_to(table_of(["::/0 a"])).get(2)?.block == net("::5/128")
   expect table_of(["::/0 b"]).changes_to(table).get(2)?.block == net("::4/128")
 }

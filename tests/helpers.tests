@@ -14,6 +14,12 @@ pub fn quoted(record: [u8]?) -> Text {
 
 pub fn line_for(found: Found) -> Text { "{found.block} {quoted(found.record)}" }
 
+pub fn changes_between(before: Table, after: Table) -> List<Text> {
+  before.changes_to(after).map(change => {
+    "{change.block} {quoted(change.old_record)} to {quoted(change.new_record)}"
+  })
+}
+
 pub fn build(given: [Given]) -> Table {
   var builder = Builder.new()
   for each in given { builder.add(each.prefix, each.record) }

@@ -8,6 +8,29 @@ pub fn record_of(given: [Given], visitor: Addr) -> Text? {
   matching.min_by(each => host_bits(each.prefix))?.record
 }
 
+pub fn overlaid_record(lower: [Given], upper: [Given], eraser: Str?, visitor: Addr) -> Text? {
+  correction = record_of(upper, visitor) else return record_of(lower, visitor)
+  if correction[..] == eraser { none } else { correction }
+}
+
+// Returns prefixes that give each address the overlay's answer. None of them overlap.
+pub fn overlaid(lower: [Given], upper: [Given], eraser: Str?) -> List<Given> {
+  prefixes = (lower + upper).map(each => plainly_spelled(each.prefix))
+  (pieces(net("0.0.0.0/0"), prefixes) + pieces(net("::/0"), prefixes)).filter_map(prefix => {
+    Given { prefix, record: try overlaid_record(lower, upper, eraser, prefix.first) }
+  })
+}
+
+// Cuts a block up until no prefix splits a piece.
+fn pieces(block: Net, prefixes: [Net]) -> List<Net> {
+  if block.first.unmapped() != block.first { return [] }
+  inside = prefixes.filter(prefix => prefix != block and block.contains_net(prefix))
+  if inside.is_empty() { return [block] }
+  [block.first, block.last()].flat_map(end => {
+    pieces(Net.new(end, block.prefix_length + 1) else panic("a prefix is inside it"), inside)
+  })
+}
+
 // Returns the lowest block that was given two different records, with IPv4 first and in IPv4 form.
 pub fn first_conflict(given: [Given]) -> Net? {
   var lowest: Net? = none

@@ -13,6 +13,27 @@ pub fn even_and_odd() -> Table {
   Table.open(encoding.encode(["a", "b"], nodes, [0, 130]))
 }
 
+// Gives each odd IPv6 address the number that its ten bits from `start` spell, and each even one
+// "even". That takes 1,024 nodes for each bit after those ten.
+pub fn remembering(start: Int) -> Table {
+  records = List.filled_by(1024, number => number.zero_pad(4)) + ["even"]
+  var nodes = List<Node>(), level = List.filled_by(1024, number => Link(number + 1))
+  for depth in reverse 0..128 {
+    halves: List<Node> = if depth == 127 {
+      level.map(link => [Link(records.size), link])
+    } else if start <= depth < start + 10 {
+      level.chunks(2).map(two => [two[0], two[1]])
+    } else {
+      level.map(link => [link, link])
+    }
+
+    level = List.filled_by(halves.size, i => Link(records.size + nodes.size + 1 + i))
+    nodes.extend(halves)
+  }
+
+  Table.open(encoding.encode(records.map(record => record.bytes), nodes, [0, level[0]]))
+}
+
 // Returns a table with the same answers, whose nodes are stored in another order.
 pub fn reordered(table: Table, seed: u64) -> Table {
   stored = Sections.locate(copy table.bytes())
