@@ -1,5 +1,6 @@
 // Builds a table about the size of the Internet's routing table, compares its answers with those of
-// std's addr.Table, and prints how long each step took. An argument multiplies the size.
+// std's addr.Table, and prints how long each step took. It then lays a second one over it, and
+// lists the changes and the result. An argument multiplies the size.
 
 import addr { Addr, Net }
 import netlabels { Builder, Table }
@@ -143,6 +144,79 @@ fn build(routes: [Route]) -> Table {
   builder.build()
 }
 
+// Checks that the blocks follow on from each other, and that they build the same table.
+fn time_whole_listing(table: Table) {
+  start = Clock.monotonic()
+  listed = table.all_blocks().list()
+  Console.print("listing all {listed.size} blocks: {Clock.monotonic() - start}")
+
+  var builder = Builder.new(), next: Addr? = :v4(0)
+  for found in listed {
+    check(found.block.first == (next else :v6(0, 0)), "whole listing before {found.block}")
+    check(table.lookup(found.block.last()) == found, "whole listing at {found.block}")
+    next = found.block.last().next()
+    if found.record is some(record) { builder.add(found.block, record) }
+  }
+
+  check(next is none and listed.last()?.block.first is some(:v6(_, _)), "end of the whole listing")
+  check(builder.build().bytes() == table.bytes(), "bytes from the whole listing")
+}
+
+// The edges have to include each address at which either table's answer changes.
+fn time_changes(before: Table, after: Table, edges: [Addr]) {
+  start = Clock.monotonic()
+  changes = before.changes_to(after).list()
+  Console.print("listing {changes.size} changes: {Clock.monotonic() - start}")
+
+  for i, change in changes {
+    block = change.block
+    was = before.lookup(block.first)
+    now = after.lookup(block.first)
+    check(i == 0 or changes[i - 1].block.last().is_before(block.first), "order at {block}")
+    check(change.old_record == was.record and change.new_record == now.record, "change {block}")
+    check(block.prefix_length == max(was.block.prefix_length, now.block.prefix_length), "{block}")
+    check(was.record != now.record, "change {block}: nothing moved")
+  }
+
+  for edge in edges + changes.filter_map(change => change.block.last().next()) {
+    later = changes.partition_point(change => not edge.is_before(change.block.first))
+    is_listed = later > 0 and changes[later - 1].block.contains(edge)
+    check(is_listed == (before.lookup(edge).record != after.lookup(edge).record), "move of {edge}")
+  }
+}
+
+// The corrections are as many as the routes, and one in ten erases.
+fn time_weekly_job(
+  table: Table,
+  plain: addr.Table<Text>,
+  borders: [Addr],
+  take routes: List<Route>,
+) {
+  var plain_upper = addr.Table<Text>.new()
+  for i in 0..routes.size by 10 { routes[i].record = "-" }
+  for route in routes { _ = plain_upper.put(route.prefix, route.record) }
+  upper = build(routes)
+
+  start = Clock.monotonic()
+  corrected = table.overlaid_with(upper, eraser: "-")
+  Console.print("overlaying {routes.size} prefixes: {Clock.monotonic() - start}")
+
+  edges = borders + find_borders(plain_upper, routes)
+  for edge in edges {
+    correction = plain_upper.longest_match(edge)?.bytes
+    expected = if correction == "-".bytes {
+      none
+    } else {
+      correction else plain.longest_match(edge)?.bytes
+    }
+
+    check(corrected.lookup(edge).record == expected, "overlay at {edge}")
+  }
+
+  time_changes(table, corrected, edges)
+  time_whole_listing(corrected)
+}
+
 fn main() {
   scale = if Env.args().first() is some(word) {
     word.to_int() else panic("not a number")
@@ -175,4 +249,8 @@ fn main() {
   time_lookups(table, plain, borders, draw_visitors(edit rng, v4_routes), "IPv4")
   time_lookups(table, plain, borders, draw_visitors(edit rng, v6_routes), "IPv6")
   time_listing(table, plain, borders, routes)
+
+  corrections = draw_routes(edit rng, v4_prefixes * scale, is_v4: true)
+    + draw_routes(edit rng, v6_prefixes * scale, is_v4: false)
+  time_weekly_job(table, plain, borders, corrections)
 }
