@@ -1,8 +1,8 @@
 // The spec's promises, proved about the calls that a user makes.
 
 import addr { Addr, Net }
-import ./core/paths { host_bits, widened }
-import ./netlabels { Builder, Conflict, Table, TooLarge }
+import ./core/paths { host_bits, is_plain, widened }
+import ./netlabels { Builder, Change, Conflict, Found, Table, TooLarge }
 
 pub data Route { prefix: Net, record: List<u8> }
 
@@ -77,4 +77,94 @@ spec fn is_widest(table: Table, label: [u8], block: Net) -> Bool {
   if widened(block) is some(wider) {
     any other: Addr { wider.contains(other) and table.record_of(other) != label }
   }
+}
+
+pub fn all_blocks_of(table: Table) -> List<Found> {
+  from table
+
+  // Each address is in one block, and that block and its record are what a lookup finds.
+  claim every visitor: Addr { result.count(found => found.block.contains(visitor)) == 1 }
+  claim every found in result { agrees_with_lookups(table, found) }
+
+  var blocks = table.all_blocks(), listed = List<Found>()
+  while blocks.next() is some(found) {
+    invariant every visitor: Addr { blocks.record_of(visitor) == table.record_of(visitor) }
+    invariant every visitor: Addr {
+      listed.count(each => each.block.contains(visitor)) + Int(blocks.is_to_come(visitor)) == 1
+    }
+
+    invariant every each in listed { agrees_with_lookups(table, each) }
+
+    prove every visitor: Addr {
+      if found.block.contains(visitor) { table.lookup(visitor) == found }
+    } by {
+      block = table.lookup(visitor).block
+      if block.prefix_length <= found.block.prefix_length {
+        paths.blocks_nest(block, found.block, visitor)
+      } else {
+        paths.blocks_nest(found.block, block, visitor)
+      }
+    }
+
+    listed.push(found)
+  }
+
+  listed
+}
+
+spec fn agrees_with_lookups(table: Table, found: Found) -> Bool {
+  found.block.contains(found.block.first) and every visitor: Addr {
+    if found.block.contains(visitor) { table.lookup(visitor) == found }
+  }
+}
+
+pub fn changes_of(before: Table, after: Table) -> List<Change> {
+  from before, after
+
+  // Each address that moved is in one change, and any other is in none.
+  claim every visitor: Addr {
+    result.count(change => change.block.contains(visitor))
+      == Int(before.lookup(visitor).record != after.lookup(visitor).record)
+  }
+
+  claim every change in result { is_exact(before, after, change) }
+
+  var changes = before.changes_to(after), listed = List<Change>()
+  while changes.next() is some(change) {
+    invariant every visitor: Addr {
+      changes.old_record(visitor) == before.record_of(visitor)
+        and changes.new_record(visitor) == after.record_of(visitor)
+    }
+
+    invariant every visitor: Addr {
+      listed.count(each => each.block.contains(visitor)) + Int(changes.is_to_come(visitor))
+        == Int(before.record_of(visitor) != after.record_of(visitor))
+    }
+
+    invariant every each in listed { is_exact(before, after, each) }
+
+    listed.push(change)
+  }
+
+  listed
+}
+
+// Whether the block is outside the mapped range and isn't empty, all of its addresses have the
+// change's two answers, and the next wider block has one that doesn't.
+spec fn is_exact(before: Table, after: Table, change: Change) -> Bool {
+  block = change.block
+  is_plain(block)
+    and block.contains(block.first)
+    and (every visitor: Addr {
+      if block.contains(visitor) { describes(before, after, change, visitor) }
+    })
+    and if widened(block) is some(wider) {
+      any other: Addr {
+        wider.contains(other) and not describes(before, after, change, other)
+      }
+    }
+}
+
+spec fn describes(before: Table, after: Table, change: Change, visitor: Addr) -> Bool {
+  before.record_of(visitor) == change.old_record and after.record_of(visitor) == change.new_record
 }

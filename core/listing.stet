@@ -166,7 +166,7 @@ spec fn fits(stored: Sections, subtree: Subtree) -> Bool {
 }
 
 // The size of a complete binary tree of this height.
-spec fn most_visits(height: Int) -> Int {
+pub spec fn most_visits(height: Int) -> Int {
   claim result >= 1
 
   if height <= 0 { 1 } else { 1 + 2 * most_visits(height - 1) }

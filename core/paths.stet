@@ -186,6 +186,9 @@ pub proof fn contains_by_bits(net: Net, visitor: Addr) {
 // Whether the network has no bits set after its prefix. std makes no others, but doesn't claim so.
 pub spec fn is_proper(net: Net) -> Bool { addr.is_network_start(net.first, net.prefix_length) }
 
+// Whether it's also outside the mapped range, as each block that a table returns is.
+pub spec fn is_plain(net: Net) -> Bool { is_proper(net) and net.first.unmapped() == net.first }
+
 // The tree that a network belongs in, and its path there.
 pub spec fn family_for(net: Net) -> Family { tree_of(net.first) }
 
@@ -238,6 +241,26 @@ pub proof fn network_is_a_block(net: Net) {
     } by {
       shares_prefix_by_bits(net.first.unmapped(), visitor.unmapped(), net.prefix_length - 96)
     }
+  }
+}
+
+// Two blocks around one address are either the same, or one holds the other's parent.
+pub proof fn blocks_nest(outer: Net, inner: Net, visitor: Addr) {
+  require is_plain(outer), is_plain(inner), outer.contains(visitor), inner.contains(visitor)
+  require outer.prefix_length <= inner.prefix_length
+  claim outer == inner
+    or (widened(inner) is some(wider) and every other: Addr {
+      if wider.contains(other) { outer.contains(other) }
+    })
+
+  network_is_a_block(outer)
+  network_is_a_block(inner)
+  prove prefix_for(outer) == of_net(outer) and prefix_for(inner) == of_net(inner)
+  length_is_ignored(of_net(inner), of_address(inner.first))
+  if outer.prefix_length == inner.prefix_length {
+    same_bits_same_prefix(of_net(outer), of_net(inner))
+  } else if widened(inner) is some(wider) {
+    block_around(inner.first, inner.prefix_length - 1, wider)
   }
 }
 

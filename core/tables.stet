@@ -111,7 +111,7 @@ pub fn Table.lookup(self, visitor: Addr) -> Found {
   claim terminates
   claim never allocates
   claim result.record == @record_of(visitor)
-  claim result.block.contains(visitor)
+  claim result.block.contains(visitor) and paths.is_plain(result.block)
 
   // The block is uniform, and the next wider one isn't.
   claim every other: Addr {
@@ -172,6 +172,10 @@ pub fn Table.blocks_where(self, has_label: fn([u8]) -> Bool) -> Blocks {
 // Lists all that lookups can find, each once, including the blocks that have no record.
 pub fn Table.all_blocks(self) -> AllBlocks {
   from self
+  claim never panics
+  claim every visitor: Addr {
+    result.record_of(visitor) == @record_of(visitor) and result.is_to_come(visitor)
+  }
 
   exporting.start(@stored)
 }
@@ -180,6 +184,12 @@ pub fn Table.all_blocks(self) -> AllBlocks {
 // one pass over each table.
 pub fn Table.changes_to(self, newer: Table) -> Changes {
   from self, newer
+  claim never panics
+  claim every visitor: Addr {
+    result.old_record(visitor) == @record_of(visitor)
+      and result.new_record(visitor) == newer.record_of(visitor)
+      and result.is_to_come(visitor) == (@record_of(visitor) != newer.record_of(visitor))
+  }
 
   changes.start(@stored, newer.stored)
 }

@@ -31,6 +31,10 @@ pub spec fn record_at(stored: Sections, leaf: Link) -> [u8]? {
   if is_in_place(stored, leaf) { stored.record(leaf) } else { none }
 }
 
+pub spec fn record_of(stored: Sections, visitor: Addr) -> [u8]? {
+  record_at(stored, leaf_of(stored, visitor))
+}
+
 // Whether the prefix is a block with addresses in it, and its bits lead to the link.
 pub spec fn leads_to(stored: Sections, family: Family, prefix: Prefix, link: Link) -> Bool {
   is_block(family, prefix) and link == descend(stored, family, prefix, prefix.length)
@@ -111,6 +115,24 @@ pub proof fn node_splits(stored: Sections, family: Family, prefix: Prefix, node:
   if paths.is_mapped(family, half) { paths.same_bits_same_prefix(mapped_range, half) }
 }
 
+// The same goes for a leaf's block, whose halves both lead to that leaf.
+pub proof fn block_splits(stored: Sections, family: Family, prefix: Prefix, link: Link, bit: Bit) {
+  require leads_to(stored, family, prefix, link), link <= stored.last_link()
+  require prefix.length < family.address_bits
+  claim descend(stored, family, prefix.half(bit), prefix.length) == link
+  claim if prefix.half(bit) == mapped_range {
+    family == :v6
+  } else {
+    leads_to(stored, family, prefix.half(bit), stored.half(link, bit))
+  }
+
+  half = prefix.half(bit)
+  paths.half_adds_a_bit(prefix, bit)
+  paths.mapped_range_bits()
+  same_bits_same_link(stored, family, prefix, half, prefix.length)
+  if paths.is_mapped(family, half) { paths.same_bits_same_prefix(mapped_range, half) }
+}
+
 // Returns an address of the block that doesn't reach this leaf.
 pub spec fn other_than(
   stored: Sections,
@@ -169,6 +191,7 @@ pub proof fn block_is_widest(stored: Sections, visitor: Addr, depth: Int, block:
   require depth == 0
     or descend(stored, tree_of(visitor), path_of(visitor), depth - 1) > stored.record_count
   claim leaf_of(stored, visitor) == descend(stored, tree_of(visitor), path_of(visitor), depth)
+  claim paths.is_plain(block)
   claim every other: Addr {
     if block.contains(other) { leaf_of(stored, other) == leaf_of(stored, visitor) }
   }
