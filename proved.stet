@@ -168,3 +168,20 @@ spec fn is_exact(before: Table, after: Table, change: Change) -> Bool {
 spec fn describes(before: Table, after: Table, change: Change, visitor: Addr) -> Bool {
   before.record_of(visitor) == change.old_record and after.record_of(visitor) == change.new_record
 }
+
+pub fn corrected(feed: Table, corrections: Table, eraser: [u8]?) -> Table fails TooLarge {
+  // An address has its correction if there's one, no record if it was erased, and otherwise what it
+  // had.
+  claim if succeeds {
+    every visitor: Addr {
+      now = result.lookup(visitor).record
+      if corrections.lookup(visitor).record is some(correction) {
+        if eraser == correction { now is none } else { now == correction }
+      } else {
+        now == feed.lookup(visitor).record
+      }
+    }
+  }
+
+  feed.overlaid_with(corrections, eraser)
+}

@@ -100,7 +100,7 @@ fn renumber(link: Link, leaves: [Link], dropped: Size) -> Link {
   if link < leaves.size { leaves[link] } else { Link(link - dropped) }
 }
 
-spec fn leaf_for(tree: Tree, roots: Node, visitor: Addr) -> Link {
+pub spec fn leaf_for(tree: Tree, roots: Node, visitor: Addr) -> Link {
   trees.walk(tree.record_count, tree.nodes, roots[Int(tree_of(visitor))], path_of(visitor), 0)
 }
 

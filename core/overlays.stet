@@ -1,16 +1,23 @@
 // Lays one table over another.
 
-import ./builders { Records }
-import ./prefixes { Bit }
+part layering
+
+import addr { Addr }
+import ./builders { Records, record_named }
+import ./checks
+import ./paths { bit_of, path_of, tree_of }
+import ./prefixes { Bit, Family, Prefix }
 import ./sections { Sections }
 import ./tables { Table }
-import ./trees { Link, TooLarge, Tree, no_record }
+import ./trees { Link, Node, TooLarge, Tree, no_record }
+import ./walks { descend, leaf_of, record_at, record_of }
 
 // One of the two tables.
 type Layer {
   stored: read Sections,
   leaves: List<Link>,  // What each of its leaves becomes in the new tree.
 }
+  claim checks.is_valid(@stored) and @leaves.size == @stored.record_count + 1
 
 type Layers {
   lower: Layer,
@@ -19,27 +26,61 @@ type Layers {
   // For each of the upper table's links, whether all of its addresses have a record.
   is_solid: List<Bool>,
 }
+  claim marks_solid(@upper.stored, @is_solid, Int(@upper.stored.last_link()) + 1)
 
 // The link that each table has for one block.
 type Stack { lower: Link, upper: Link }
 
+// What an address gets, given its answers in the two tables.
+pub spec fn answer(lower: [u8]?, upper: [u8]?, eraser: [u8]?) -> [u8]? {
+  if upper is none { lower } else if upper == eraser { none } else { upper }
+}
+
 pub fn overlay(lower: Sections, upper: Sections, eraser: [u8]?) -> Table fails TooLarge {
+  proved require checks.is_valid(lower) and checks.is_valid(upper)
+  claim if succeeds {
+    every visitor: Addr {
+      result.record_of(visitor)
+        == answer(record_of(lower, visitor), record_of(upper, visitor), eraser)
+    }
+  }
+
   var records: Records = Map()
   lower_layer = add_layer(edit records, lower, eraser: none)
+  spec lower_records = records
   upper_layer = add_layer(edit records, upper, eraser)
+  proof stays_named(lower_records, records, lower_layer, none)
   layers = Layers { lower: lower_layer, upper: upper_layer, is_solid: find_solid(upper) }
 
   var tree = Tree.new(u32.of(records.size) else fail TooLarge {}), done = Map<Stack, Link>()
-  v4 = flatten(layers, edit tree, edit done, layers.visible(lower.root(:v4), upper.root(:v4)))
-  v6 = flatten(layers, edit tree, edit done, layers.visible(lower.root(:v6), upper.root(:v6)))
+  v4 = flatten(layers, edit tree, edit done, layers.whole(:v4))
+  spec v4_nodes = tree.nodes
+  v6 = flatten(layers, edit tree, edit done, layers.whole(:v6))
+
+  proof stays_flat(layers, tree.record_count, v4_nodes, tree.nodes, v4, layers.whole(:v4))
+  prove every visitor: Addr {
+    record_named(records, builders.leaf_for(tree, [v4, v6], visitor))
+      == answer(record_of(lower, visitor), record_of(upper, visitor), eraser)
+  } by {
+    flat_tree_is_right(layers, records, eraser, tree, [v4, v6], visitor)
+  }
+
   builders.compact(records, tree, [v4, v6])
 }
 
 fn add_layer(edit records: Records, stored: Sections, eraser: [u8]?) -> Layer fails TooLarge {
   from stored
+  proved require checks.is_valid(stored)
+  claim old records.size <= records.size and builders.keeps_names(old records, records)
+  claim if succeeds {
+    identical(result.stored, stored) and are_named(records, stored, result.leaves, eraser)
+  }
 
   var leaves: List<Link> = [no_record]
   for i in 0..stored.record_count {
+    invariant old records.size <= records.size and builders.keeps_names(old records, records)
+    invariant leaves.size == i + 1 and are_named(records, stored, leaves, eraser)
+
     record = stored.record(i + 1)
     if record == eraser {
       leaves.push(no_record)
@@ -53,8 +94,13 @@ fn add_layer(edit records: Records, stored: Sections, eraser: [u8]?) -> Layer fa
 }
 
 fn find_solid(stored: Sections) -> List<Bool> {
+  proved require checks.has_sound_tree(stored)
+  claim marks_solid(stored, result, Int(stored.last_link()) + 1)
+
   var is_solid = List.filled_by(Int(stored.record_count) + 1, leaf => leaf != no_record)
   for i in 0..stored.node_count {
+    invariant marks_solid(stored, is_solid, Int(stored.record_count) + 1 + i)
+
     node = stored.node(stored.record_count + i + 1)
     is_solid.push(is_solid[node[0]] and is_solid[node[1]])
   }
@@ -65,10 +111,21 @@ fn find_solid(stored: Sections) -> List<Bool> {
 // Drops the lower link if none of it shows. Otherwise two small tables could be paired in millions
 // of ways, just to arrive at the upper one.
 fn Layers.visible(self, lower: Link, upper: Link) -> Stack {
+  proved require upper <= @upper.stored.last_link()
+
   Stack { lower: if @is_solid[upper] { no_record } else { lower }, upper }
 }
 
+fn Layers.whole(self, family: Family) -> Stack {
+  @visible(@lower.stored.root(family), @upper.stored.root(family))
+}
+
 fn Layers.half(self, stack: Stack, bit: Bit) -> Stack {
+  proved require @has(stack)
+  claim @has(result)
+  claim Int(result.lower) + result.upper < Int(stack.lower) + stack.upper
+    or @leaf(stack) is not none
+
   @visible(@lower.stored.half(stack.lower, bit), @upper.stored.half(stack.upper, bit))
 }
 
@@ -86,14 +143,39 @@ fn Layers.leaf(self, stack: Stack) -> Link? {
 // many blocks share it.
 fn flatten(layers: Layers, edit tree: Tree, edit done: Map<Stack, Link>, stack: Stack) -> Link
     fails TooLarge {
+  proved require layers.has(stack) and layers.leaves_fit(tree.record_count)
+  proved require are_flat(layers, tree.record_count, tree.nodes, done)
+  claim tree.record_count == old tree.record_count and (old tree.nodes).is_prefix_of(tree.nodes)
+  claim succeeds or tree.is_full()
+  claim terminates
+  claim if succeeds {
+    is_flat(layers, tree.record_count, tree.nodes, result, stack)
+      and are_flat(layers, tree.record_count, tree.nodes, done)
+  }
+
   decreases Int(stack.lower) + stack.upper
 
   if layers.leaf(stack) is some(leaf) { return leaf }
   if done.get(stack) is some(link) { return link }
 
   first = flatten(layers, edit tree, edit done, layers.half(stack, 0))
+  spec with_first = tree.nodes
   second = flatten(layers, edit tree, edit done, layers.half(stack, 1))
+  spec with_second = tree.nodes
   link = tree.join(first, second)
+
+  proof stays_flat(layers, tree.record_count, with_first, tree.nodes, first, layers.half(stack, 0))
+  proof stays_flat(
+    layers,
+    tree.record_count,
+    with_second,
+    tree.nodes,
+    second,
+    layers.half(stack, 1),
+  )
+  proof all_stay_flat(layers, tree.record_count, with_second, tree.nodes, done)
+  prove is_flat(layers, tree.record_count, tree.nodes, link, stack)
+
   done[stack] = link
   link
 }

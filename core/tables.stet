@@ -198,6 +198,13 @@ pub fn Table.changes_to(self, newer: Table) -> Changes {
 // otherwise this table's answer. If that upper record is the eraser, the address has none. The
 // bytes are those that a build with the same answers would give.
 pub fn Table.overlaid_with(self, upper: Table, eraser: [u8]? = none) -> Table fails TooLarge {
+  claim if succeeds {
+    every visitor: Addr {
+      result.record_of(visitor)
+        == overlays.answer(@record_of(visitor), upper.record_of(visitor), eraser)
+    }
+  }
+
   overlays.overlay(@stored, upper.stored, eraser)
 }
 
