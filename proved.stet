@@ -93,8 +93,6 @@ pub fn all_blocks_of(table: Table) -> List<Found> {
       listed.count(each => each.block.contains(visitor)) + Int(blocks.is_to_come(visitor)) == 1
     }
 
-    invariant every each in listed { agrees_with_lookups(table, each) }
-
     prove every visitor: Addr {
       if found.block.contains(visitor) { table.lookup(visitor) == found }
     } by {

@@ -39,8 +39,6 @@ pub fn start(before: Sections, after: Sections) -> Changes {
       == (record_of(before, visitor) == record_of(after, visitor))
   } by {
     walks.reaches_a_leaf(before, visitor)
-    walks.reaches_a_leaf(after, visitor)
-    prove is_right_match(before, after, leaf_of(before, visitor), leaves[leaf_of(before, visitor)])
     just_equal_leaves_match(
       before,
       after,
@@ -72,7 +70,6 @@ fn match_leaves(before: Sections, after: Sections) -> List<Link?> {
   var matches: List<Link?> = [trees.no_record]
   for i in 0..before.record_count {
     invariant matches.size == i + 1
-    invariant every leaf, found in matches { is_right_match(before, after, leaf, found) }
 
     matches.push(leaves.get(before.record(i + 1)))
   }
@@ -101,7 +98,6 @@ fn match_nodes(before: Sections, after: Sections, edit matches: List<Link?>) {
   matches.reserve(before.node_count)
   for i in 0..before.node_count {
     invariant matches.size == before.record_count + 1 + i and (old matches).is_prefix_of(matches)
-    invariant pairs.are_closed(before, after, matches)
 
     node = before.node(before.record_count + i + 1)
     matches.push(find_match(nodes, matches[node[0]], matches[node[1]]))

@@ -135,13 +135,6 @@ proof fn step_takes_a_half(layers: Layers, family: Family, path: Prefix, depth: 
   require 0 <= depth, layers.has(stack_at(layers, family, path, depth))
   claim stack_at(layers, family, path, depth + 1)
     == layers.half(stack_at(layers, family, path, depth), bit_of(path, depth))
-
-  upper = descend(layers.upper.stored, family, path, depth)
-  prove descend(layers.upper.stored, family, path, depth + 1)
-    == layers.upper.stored.half(upper, bit_of(path, depth))
-  prove if layers.is_solid[upper] {
-    has_solid_halves(layers.upper.stored, layers.is_solid, upper)
-  }
 }
 
 proof fn stays_flat_on_path(
@@ -205,13 +198,7 @@ proof fn flat_tree_is_right(
     path_of(visitor),
     0,
   )
-  walks.reaches_a_leaf(layers.lower.stored, visitor)
   walks.reaches_a_leaf(layers.upper.stored, visitor)
-  lower = leaf_of(layers.lower.stored, visitor)
   upper = leaf_of(layers.upper.stored, visitor)
-  prove stack_at(layers, family, path_of(visitor), 128) == layers.visible(lower, upper)
-  prove builders.leaf_for(tree, roots, visitor)
-    == if upper == no_record { layers.lower.leaves[lower] } else { layers.upper.leaves[upper] }
-  prove record_named(records, no_record) is none
   prove upper == no_record or checks.is_in_place(layers.upper.stored, upper)
 }

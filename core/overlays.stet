@@ -78,7 +78,6 @@ fn add_layer(edit records: Records, stored: Sections, eraser: [u8]?) -> Layer fa
 
   var leaves: List<Link> = [no_record]
   for i in 0..stored.record_count {
-    invariant old records.size <= records.size and builders.keeps_names(old records, records)
     invariant leaves.size == i + 1 and are_named(records, stored, leaves, eraser)
 
     record = stored.record(i + 1)
@@ -99,8 +98,6 @@ fn find_solid(stored: Sections) -> List<Bool> {
 
   var is_solid = List.filled_by(Int(stored.record_count) + 1, leaf => leaf != no_record)
   for i in 0..stored.node_count {
-    invariant marks_solid(stored, is_solid, Int(stored.record_count) + 1 + i)
-
     node = stored.node(stored.record_count + i + 1)
     is_solid.push(is_solid[node[0]] and is_solid[node[1]])
   }
@@ -141,6 +138,7 @@ fn Layers.leaf(self, stack: Stack) -> Link? {
 // Adds the nodes for a block, and returns its link. They're added in the order that a build adds
 // them, lower half first, which gives the same bytes. Each stack is only worked out once, however
 // many blocks share it.
+// allow(deep-input): each call takes a bit of an address, so it's at most 128 deep.
 fn flatten(layers: Layers, edit tree: Tree, edit done: Map<Stack, Link>, stack: Stack) -> Link
     fails TooLarge {
   proved require layers.has(stack) and layers.leaves_fit(tree.record_count)
@@ -174,7 +172,6 @@ fn flatten(layers: Layers, edit tree: Tree, edit done: Map<Stack, Link>, stack: 
     layers.half(stack, 1),
   )
   proof all_stay_flat(layers, tree.record_count, with_second, tree.nodes, done)
-  prove is_flat(layers, tree.record_count, tree.nodes, link, stack)
 
   done[stack] = link
   link

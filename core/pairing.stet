@@ -68,6 +68,8 @@ proof fn halves_are_due(left: Sections, right: Sections, pair: Pair) {
   Pair { family, prefix, .. } = pair
   walks.block_splits(left, family, prefix, pair.left, 0)
   walks.block_splits(left, family, prefix, pair.left, 1)
+
+  // The right table splits in the same way.
   walks.block_splits(right, family, prefix, pair.right, 0)
   walks.block_splits(right, family, prefix, pair.right, 1)
   paths.half_adds_a_bit(prefix, 0)
@@ -98,7 +100,6 @@ proof fn match_is_inherited(
 
   if later > depth {
     match_is_inherited(left, right, matches, family, path, depth, later - 1)
-    prove is_closed(left, right, matches, descend(left, family, path, later - 1))
   }
 }
 
@@ -114,6 +115,8 @@ proof fn match_is_skipped(left: Sections, right: Sections, matches: [Link?], pai
     if holds(pair, visitor) { is_skipped(left, right, matches, visitor) }
   } by {
     path = paths.path_of(visitor)
+
+    // The address passes through the pair in both tables.
     walks.same_bits_same_link(left, family, prefix, path, prefix.length)
     walks.same_bits_same_link(right, family, prefix, path, prefix.length)
     match_is_inherited(left, right, matches, family, path, prefix.length, 128)

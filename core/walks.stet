@@ -128,8 +128,6 @@ pub proof fn block_splits(stored: Sections, family: Family, prefix: Prefix, link
 
   half = prefix.half(bit)
   paths.half_adds_a_bit(prefix, bit)
-  paths.mapped_range_bits()
-  same_bits_same_link(stored, family, prefix, half, prefix.length)
   if paths.is_mapped(family, half) { paths.same_bits_same_prefix(mapped_range, half) }
 }
 
