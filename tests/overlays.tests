@@ -90,3 +90,24 @@ test "a correction near the mapped range is an ordinary one" {
     expect_right_overlay(lower, [Given { prefix, record: "b" }], none, 0)
   }
 }
+
+// The same subtrees turn up many times, at different depths and in both families.
+fn dense(choices: [u8; 48]) -> List<Given> {
+  var given = List<Given>()
+  for i, choice in choices {
+    prefix = if i < 32 {
+      cases.block_at(:v4(u32(i) << 27), 5)
+    } else {
+      cases.block_at(:v6(u64(i - 32) << 60, 0), 4)
+    }
+
+    if choice % 3 > 0 { given.push(Given { prefix, record: "{choice % 3}" }) }
+  }
+
+  given
+}
+
+test "tables that share many subtrees give a fresh build's bytes too" (a: [u8; 48], b: [u8; 48]) {
+  expect_right_overlay(dense(a), dense(b), none, 0)
+  expect_right_overlay(dense(a), dense(b), "1", 0)
+}
