@@ -85,13 +85,16 @@ fn match_nodes(before: Sections, after: Sections, edit matches: List<Link?>) {
   proved require pairs.are_closed(before, after, matches)
   claim (old matches).is_prefix_of(matches) and pairs.are_closed(before, after, matches)
 
-  var nodes = Map<Node, Link>()
-  nodes.reserve(after.node_count)
+  // As in a Tree, most nodes come straight after their later child, and need no hashing.
+  var scattered = Map<Node, Link>()
   for i in 0..after.node_count {
-    invariant every node, link in nodes { walks.is_node(after, link) and after.node(link) == node }
+    invariant every node, link in scattered {
+      walks.is_node(after, link) and after.node(link) == node
+    }
 
     link = after.record_count + i + 1
-    nodes[after.node(link)] = link
+    node = after.node(link)
+    if max(node[0], node[1]) != link - 1 { scattered[node] = link }
   }
 
   // Children come before their parents, so one pass is enough.
@@ -100,12 +103,19 @@ fn match_nodes(before: Sections, after: Sections, edit matches: List<Link?>) {
     invariant matches.size == before.record_count + 1 + i and (old matches).is_prefix_of(matches)
 
     node = before.node(before.record_count + i + 1)
-    matches.push(find_match(nodes, matches[node[0]], matches[node[1]]))
+    matches.push(find_node(after, scattered, matches[node[0]], matches[node[1]]))
   }
 }
 
-fn find_match(nodes: Map<Node, Link>, lower: Link?, upper: Link?) -> Link? {
-  nodes.get([try lower, try upper])
+fn find_node(stored: Sections, scattered: Map<Node, Link>, lower: Link?, upper: Link?) -> Link? {
+  node: Node = [try lower, try upper]
+  later_child = max(node[0], node[1])
+  if stored.record_count <= later_child < stored.last_link()
+      and stored.node(later_child + 1) == node {
+    return later_child + 1
+  }
+
+  scattered.get(node)
 }
 
 pub Changes is Iterator {

@@ -15,7 +15,8 @@ import ./walks { descend, leaf_of, record_at, record_of }
 // One of the two tables.
 type Layer {
   stored: read Sections,
-  leaves: List<Link>,  // What each of its leaves becomes in the new tree.
+  leaves: List<Link>,     // What each of its leaves becomes in the new tree.
+  path_counts: List<u8>,  // How many paths lead to each link, counting no higher than 2.
 }
   claim checks.is_valid(@stored) and @leaves.size == @stored.record_count + 1
 
@@ -89,8 +90,23 @@ fn add_layer(edit records: Records, stored: Sections, eraser: [u8]?) -> Layer fa
     }
   }
 
-  Layer { stored, leaves }
+  Layer { stored, leaves, path_counts: count_paths(stored) }
 }
+
+fn count_paths(stored: Sections) -> List<u8> {
+  var counts = List.filled(Int(stored.last_link()) + 1, u8(0))
+  counts[stored.root(:v4)] += 1
+  counts[stored.root(:v6)] += 1
+  for i in reverse 0..stored.node_count {
+    link = stored.record_count + i + 1
+    for child in stored.node(link) { counts[child] = min(counts[child] + counts[link], 2) }
+  }
+
+  counts
+}
+
+// Whether the link can stand for more than one block. A leaf can, since it's also its own halves.
+fn Layer.may_recur(self, link: Link) -> Bool { @stored.is_leaf(link) or @path_counts[link] > 1 }
 
 fn find_solid(stored: Sections) -> List<Bool> {
   proved require checks.has_sound_tree(stored)
@@ -154,7 +170,10 @@ fn flatten(layers: Layers, edit tree: Tree, edit done: Map<Stack, Link>, stack: 
   decreases Int(stack.lower) + stack.upper
 
   if layers.leaf(stack) is some(leaf) { return leaf }
-  if done.get(stack) is some(link) { return link }
+
+  // Most stacks belong to just one block, and remembering those would take most of the time.
+  may_recur = layers.lower.may_recur(stack.lower) and layers.upper.may_recur(stack.upper)
+  if may_recur and done.get(stack) is some(link) { return link }
 
   first = flatten(layers, edit tree, edit done, layers.half(stack, 0))
   spec with_first = tree.nodes
@@ -173,6 +192,6 @@ fn flatten(layers: Layers, edit tree: Tree, edit done: Map<Stack, Link>, stack: 
   )
   proof all_stay_flat(layers, tree.record_count, with_second, tree.nodes, done)
 
-  done[stack] = link
+  if may_recur { done[stack] = link }
   link
 }
