@@ -163,7 +163,7 @@ pub spec fn children_come_first(record_count: Int, nodes: [Node]) -> Bool {
 }
 
 // Whether the link stands for a block with these halves.
-pub spec fn joins(record_count: Int, nodes: [Node], link: Link, halves: Node) -> Bool {
+spec fn joins(record_count: Int, nodes: [Node], link: Link, halves: Node) -> Bool {
   if link <= record_count {
     halves == [link, link]
   } else {

@@ -1,6 +1,5 @@
 // Tables that open, but that no builder could make.
 
-import arrays
 import netlabels { Table }
 import random
 import ../core/encoding
@@ -50,7 +49,12 @@ pub fn reordered(table: Table, seed: u64) -> Table {
   var moved = copy order
   for position, link in order { moved[link] = Link(position) }
 
-  nodes = order[first_node..].map(link => arrays.map(stored.node(link), child => moved[child]))
+  var nodes = List<Node>()
+  for link in order[first_node..] {
+    [lower, upper] = stored.node(link)
+    nodes.push([moved[lower], moved[upper]])
+  }
+
   roots: Node = [moved[stored.root(:v4)], moved[stored.root(:v6)]]
   Table.open(encoding.encode(table.records(), nodes, roots))
 }
