@@ -15,11 +15,24 @@ None.
    otherwise what it had. The table is the same, to the byte, as if I had built it afresh.
 8. The changes miss no address that moved, and name none that didn't.
 9. The whole listing agrees with the lookup of every address.
+10. A disputed prefix gets just what my rule returned for it, and the longest prefix still decides
+    each address.
+11. If no prefix is disputed, giving a rule changes nothing.
 
 ## Other rules
 - Adding a prefix again with the same record changes nothing. An IPv4 prefix and its ::ffff: form are
   the same prefix.
-- If several prefixes have conflicting records, the lowest is named, with IPv4 first.
+- A prefix is disputed if it has two or more different records. A build with no rule refuses that,
+  and names the lowest such prefix, with IPv4 first.
+- A rule is handed a disputed prefix's different records, each once and sorted by their bytes, so the
+  order in which I added them doesn't show.
+- A rule is called once for each disputed prefix, even one that longer prefixes hide, and for no
+  other. The calls go in address order, with IPv4 first and a wider prefix before those inside it.
+- A settled table has the bytes that it would have if each disputed prefix had been added once, with
+  the record that the rule returned.
+- A build with a rule fails only by being too large. The records that the rule turned down count
+  toward that limit, as hidden ones do.
+- With a rule, a million routes with one in a hundred disputed build about as fast as with none.
 - An empty record is a record, and isn't the same as having none.
 - A record that longer prefixes hide completely is left out of the table.
 - A block never spans both families.
