@@ -98,55 +98,57 @@ pub fn Builder.build(take self) -> Table fails Conflict | TooLarge {
   // A prefix takes at most a record and 256 nodes, so this many always fit.
   claim if old @given.size <= 16_000_000 { succeeds == not has_conflict(old @given) }
 
-  spec given = @given
-  spec before = @entries
-  proof conflicts_are_the_same(given, @records, before[0], :v4)
-  proof conflicts_are_the_same(given, @records, before[1], :v6)
+  trees.sort(edit @entries[0])
+  trees.sort(edit @entries[1])
 
-  var tree = Tree.new(u32.of(@records.size) else fail TooLarge {})
-  v4 = fold_family(edit tree, replace(edit @entries[0], []), :v4)
-  spec v4_nodes = tree.nodes
-  v6 = fold_family(edit tree, replace(edit @entries[1], []), :v6)
+  proof conflicts_are_the_same(@given, @records, @entries[0], :v4)
+  proof conflicts_are_the_same(@given, @records, @entries[1], :v6)
+  refuse_conflicts(@entries[0], :v4)
+  refuse_conflicts(@entries[1], :v6)
 
   prove every visitor: Addr {
-    is_longest_match(given, visitor, record_named(@records, leaf_for(tree, [v4, v6], visitor)))
+    is_longest_match(@given, visitor, record_named(@records, last_match_for(@entries, visitor)))
   } by {
-    trees.later_nodes_dont_matter(tree.record_count, v4_nodes, tree.nodes, v4, path_of(visitor), 0)
+    last_match_is_best(@entries[Int(tree_of(visitor))], @records.size, path_of(visitor))
     best_is_longest_match(
-      given,
+      @given,
       @records,
-      before[Int(tree_of(visitor))],
+      @entries[Int(tree_of(visitor))],
       visitor,
-      leaf_for(tree, [v4, v6], visitor),
+      last_match_for(@entries, visitor),
     )
   }
 
-  compact(@records, tree, [v4, v6])
+  fold_families(@records, replace(edit @entries, [[], []]))
 }
 
-fn fold_family(edit tree: Tree, take entries: List<Entry>, family: Family) -> Link
-    fails Conflict | TooLarge {
-  proved require are_foldable(entries, tree.record_count)
-  claim tree.record_count == old tree.record_count and (old tree.nodes).is_prefix_of(tree.nodes)
-  claim tree.nodes.size <= old tree.nodes.size + 128 * old entries.size
-  claim if fails TooLarge(_) { tree.is_full() }
-  claim (fails Conflict(_)) == entries_conflict(old entries)
-  claim if succeeds { result <= tree.record_count + tree.nodes.size }
+// Makes the table for sorted entries in which no prefix has two different records.
+fn fold_families(records: Records, take entries: [List<Entry>; 2]) -> Table fails TooLarge {
+  proved require are_foldable(entries[0], records.size) and trees.is_in_order(entries[0])
+  proved require are_foldable(entries[1], records.size) and trees.is_in_order(entries[1])
+  claim if fails {
+    records.size + 128 * (old entries[0].size + old entries[1].size) >= (1 << 32) - 1
+  }
+
   claim if succeeds {
-    every path: Prefix {
-      is_best(old entries, path, trees.walk(tree.record_count, tree.nodes, result, path, 0))
+    every visitor: Addr {
+      result.record_of(visitor) == record_named(records, last_match_for(old entries, visitor))
     }
   }
 
-  trees.sort(edit entries)
-  refuse_conflicts(entries, family)
-  prove every path: Prefix {
-    is_best(old entries, path, trees.last_match(entries, trees.no_record, path))
+  var tree = Tree.new(u32.of(records.size) else fail TooLarge {})
+  v4 = tree.fold(entries[0])
+  spec v4_nodes = tree.nodes
+  v6 = tree.fold(entries[1])
+
+  prove every visitor: Addr {
+    leaf_for(tree, [v4, v6], visitor) == last_match_for(entries, visitor)
   } by {
-    last_match_is_best(entries, tree.record_count, path)
+    trees.later_nodes_dont_matter(tree.record_count, v4_nodes, tree.nodes, v4, path_of(visitor), 0)
   }
 
-  tree.fold(entries)
+  entries = [[], []]  // This frees their memory before the table takes its own.
+  compact(records, tree, [v4, v6])
 }
 
 fn refuse_conflicts(sorted: [Entry], family: Family) fails Conflict {

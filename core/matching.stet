@@ -82,6 +82,10 @@ proof fn adding_is_faithful(
   claim is_faithful(given + [added], records, more, family)
 }
 
+spec fn last_match_for(entries: [List<Entry>; 2], visitor: Addr) -> Link {
+  trees.last_match(entries[Int(tree_of(visitor))], trees.no_record, path_of(visitor))
+}
+
 // Whether the leaf is the record of an entry that covers the path, and no longer one does.
 spec fn is_best(entries: [Entry], path: Prefix, leaf: Link) -> Bool {
   opaque
