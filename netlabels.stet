@@ -2,7 +2,8 @@
 //
 // Add prefixes to a Builder in any order, and build a Table. Its `lookup` finds an address's record
 // and the widest uniform block around it, and its `blocks` lists the fewest prefixes that cover a
-// label. To keep a table, save its `bytes()`, and pass them to `Table.open` later.
+// label. To keep a table, save its `bytes()`, and pass them to `Table.open` later. If a prefix
+// may have several records, `build_with` takes a rule that settles it.
 //
 // `overlaid_with` lays corrections over a table, `changes_to` lists the addresses that moved, and
 // `all_blocks` lists the whole table.

@@ -1,6 +1,6 @@
 // Collects prefixes and their records, and turns them into a table.
 
-part compacting, matching
+part compacting, disputes, matching
 
 import addr { Addr, Net }
 import ./encoding
@@ -122,6 +122,20 @@ pub fn Builder.build(take self) -> Table fails Conflict | TooLarge {
   fold_families(@records, replace(edit @entries, [[], []]))
 }
 
+// Builds as `build` does, but gives a prefix with different records the one that the rule returns.
+// The rule is called once for each such prefix, in address order, and is handed those records, each
+// once and sorted by their bytes.
+pub fn Builder.build_with(take self, rule: fn([[u8]]) -> List<u8>) -> Table fails TooLarge {
+  var entries = take @entries, records = take @records
+  trees.sort(edit entries[0])
+  trees.sort(edit entries[1])
+
+  settle(edit entries[0], edit records, rule)
+  settle(edit entries[1], edit records, rule)
+
+  fold_families(records, entries)
+}
+
 // Makes the table for sorted entries in which no prefix has two different records.
 fn fold_families(records: Records, take entries: [List<Entry>; 2]) -> Table fails TooLarge {
   proved require are_foldable(entries[0], records.size) and trees.is_in_order(entries[0])
@@ -156,11 +170,11 @@ fn refuse_conflicts(sorted: [Entry], family: Family) fails Conflict {
   claim fails == entries_conflict(sorted)
 
   for i in 1..sorted.size {
-    if sorted[i].prefix == sorted[i - 1].prefix and sorted[i].record != sorted[i - 1].record {
-      fail Conflict { prefix: sorted[i].prefix.to_net(family) }
-    }
+    if clash(sorted[i - 1], sorted[i]) { fail Conflict { prefix: sorted[i].prefix.to_net(family) } }
   }
 }
+
+fn clash(a: Entry, b: Entry) -> Bool { a.prefix == b.prefix and a.record != b.record }
 
 // Whether this is the record of a longest prefix that contains the address, or none if none does.
 pub spec fn is_longest_match(given: [Given], visitor: Addr, answer: [u8]?) -> Bool {

@@ -20,16 +20,20 @@ pub fn changes_between(before: Table, after: Table) -> List<Text> {
   })
 }
 
-pub fn build(given: [Given]) -> Table {
+pub fn builder_of(given: [Given]) -> Builder {
   var builder = Builder.new()
   for each in given { builder.add(each.prefix, each.record) }
-  builder.build()
+  builder
 }
 
+pub fn build(given: [Given]) -> Table { builder_of(given).build() }
+
 // Takes entries such as "10.0.0.0/8 office".
-pub fn table_of(lines: [Str]) -> Table {
-  build(lines.map(line => {
+pub fn parsed(lines: [Str]) -> List<Given> {
+  lines.map(line => {
     (prefix, record) = line.cut(' ')
     Given { prefix: net(prefix), record: record else "" }
-  }))
+  })
 }
+
+pub fn table_of(lines: [Str]) -> Table { build(parsed(lines)) }
