@@ -58,6 +58,22 @@ pub fn draw_with_conflicts(seed: u64) -> List<Given> {
   given
 }
 
+// Returns a draw in which a few or most of the prefixes are given again, some of them many times.
+pub fn draw_with_disputes(seed: u64) -> List<Given> {
+  var given = draw(seed), rng = random.new(~seed)
+  share = pick(edit rng, [0.1, 0.5, 0.9])
+  for each in copy given {
+    if not rng.chance(share) { continue }
+    for _ in 0..pick(edit rng, [1, 1, 2, 6]) {
+      prefix = respelled(edit rng, each.prefix)
+      given.push(Given { prefix, record: numbered_record(rng.below(6)) })
+    }
+  }
+
+  rng.shuffle(edit given)
+  given
+}
+
 // Returns the prefixes of two tables that have much in common. Each prefix of a draw goes in one,
 // or in both, where it may have different records.
 pub fn draw_two(seed: u64) -> (List<Given>, List<Given>) {
@@ -109,7 +125,7 @@ fn draw_neighborhood(edit rng: Rng) -> Net {
 }
 
 // One record is empty, and some are the start of others.
-fn numbered_record(number: Int) -> Text {
+pub fn numbered_record(number: Int) -> Text {
   match number {
     0 => ""
     1 => "eu"

@@ -1,5 +1,8 @@
 import netlabels { Conflict, Table }
-import ./helpers { address, builder_of, line_for, net, parsed, table_of }
+import random
+import ./cases
+import ./helpers { Given, address, build, builder_of, line_for, net, parsed, table_of }
+import ./model
 
 fn table_with(lines: [Str], rule: fn([[u8]]) -> List<u8>) -> Table {
   builder_of(parsed(lines)).build_with(rule)
@@ -77,4 +80,57 @@ test "a rule is called once for a prefix beside the mapped range" {
   })
 
   expect calls == 1 and table.bytes() == table_of(["::fffe:0:0/97 call 1"]).bytes()
+}
+
+// The rule answers at random, with a record that it was handed, another prefix's or a new one.
+fn expect_settled(given: [Given], seed: u64) {
+  var rng = random.new(seed), handed = List<List<Text>>(), returned = List<Text>()
+  table = builder_of(given).build_with(records => {
+    texts = records.map(record => record.utf8_lossy())
+    choices = texts + [cases.numbered_record(rng.below(12))]
+    record = choices[rng.below(choices.size)]
+    handed.push(texts)
+    returned.push(record)
+    record.bytes
+  })
+
+  disputes = model.disputes(given)
+  expect handed == disputes.map(dispute => dispute.records)
+
+  rulings = List.filled_by(disputes.size, i => {
+    Given { prefix: disputes[i].prefix, record: returned[i] }
+  })
+
+  settled = model.settled(given, rulings)
+  expect table.bytes() == build(settled).bytes()
+  for visitor in model.edges(given.map(each => each.prefix)) {
+    expect table.lookup(visitor).record?.utf8_lossy() == model.record_of(settled, visitor)
+  }
+}
+
+test "each dispute goes to the rule once, in order, and gets what it returns" (seed: u64) {
+  expect_settled(cases.draw_with_disputes(seed), seed)
+}
+
+test "nested disputes are settled at every length, in both families" {
+  inside = address(each("203.0.113.77", "2001:db8::ffff:0:1", "::fffe:0:1", "::ffff:0:1"))
+  var given = List<Given>()
+  for length in 0..=model.address_bits(inside) {
+    prefix = cases.block_at(inside, length)
+    given.extend([Given { prefix, record: "a" }, Given { prefix, record: "b{length}" }])
+  }
+
+  expect_settled(given, seed: 1)
+}
+
+test "with no dispute, a rule is never called and changes nothing" (seed: u64) {
+  given = cases.draw(seed)
+  expect builder_of(given).build_with(_ => panic("no dispute")).bytes() == build(given).bytes()
+}
+
+test "with a rule, the order of the prefixes doesn't change a byte" (seed: u64) {
+  var given = cases.draw_with_disputes(seed), rng = random.new(seed)
+  bytes = copy builder_of(given).build_with(records => records.join(",")).bytes()
+  rng.shuffle(edit given)
+  expect builder_of(given).build_with(records => records.join(",")).bytes() == bytes
 }

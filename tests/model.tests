@@ -44,6 +44,27 @@ pub fn first_conflict(given: [Given]) -> Net? {
   lowest
 }
 
+pub data Dispute { prefix: Net, records: List<Text> }
+
+// Returns each block that was given different records, with those records sorted. The lowest block
+// comes first.
+pub fn disputes(given: [Given]) -> List<Dispute> {
+  var found = List<Dispute>(), left = copy given
+  while first_conflict(left) is some(prefix) {
+    records = left.filter(each => is_same_block(each.prefix, prefix)).map(each => each.record)
+    found.push(Dispute { prefix, records: Set.of(records).keys().sorted() })
+    left.retain(each => not is_same_block(each.prefix, prefix))
+  }
+
+  found
+}
+
+// Adds each ruling's block once, in place of all that it was given.
+pub fn settled(given: [Given], rulings: [Given]) -> List<Given> {
+  given.filter(each => not rulings.any(ruling => is_same_block(ruling.prefix, each.prefix)))
+    + rulings
+}
+
 fn plainly_spelled(prefix: Net) -> Net {
   first = prefix.first.unmapped()
   Net.new(first, address_bits(first) - host_bits(prefix)) else panic("the block fits its family")

@@ -32,6 +32,18 @@ test "long records are kept whole, and told apart by their last byte" {
   expect_all_kept([start + [2], start + [0], start, start + [1]])
 }
 
+test "a rule is handed any bytes, and may return any" (records: List<List<u8>>, ruling: List<u8>) {
+  var builder = Builder.new(), handed = List<List<u8>>()
+  for record in records + [[255], [255, 0]] { builder.add(host(0), record) }
+  table = builder.build_with(disputed => {
+    for record in disputed { handed.push(record) }
+    ruling
+  })
+
+  expect handed == Set.of(records + [[255], [255, 0]]).keys().sorted()
+  expect table.lookup(host(0).first).record == ruling[..]
+}
+
 test "a listing tests each record once, however many blocks have it" {
   table = table_of(["10.0.0.0/8 a", "12.0.0.0/8 a", "::/1 a", "11.0.0.0/8 b"])
   var tested = List<Text>()
