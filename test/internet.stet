@@ -1,6 +1,7 @@
 // Builds a table about the size of the Internet's routing table, compares its answers with those of
-// std's addr.Table, and prints how long each step took. It then lays a second one over it, and
-// lists the changes and the result. An argument multiplies the size.
+// std's addr.Table, and prints how long each step took. It builds it again with some prefixes in
+// dispute. It then lays a second one over it, and lists the changes and the result. An argument
+// multiplies the size.
 
 import addr { Addr, Net }
 import netlabels { Builder, Table }
@@ -138,10 +139,27 @@ fn time_listing(table: Table, plain: addr.Table<Text>, borders: [Addr], routes: 
   }
 }
 
-fn build(routes: [Route]) -> Table {
+fn builder_of(routes: [Route]) -> Builder {
   var builder = Builder.new()
   for route in routes { builder.add(route.prefix, route.record) }
-  builder.build()
+  builder
+}
+
+fn build(routes: [Route]) -> Table { builder_of(routes).build() }
+
+// One prefix in a hundred gets a second provider, and the rule keeps both.
+fn time_settling(routes: [Route]) {
+  var disputed = copy routes, settled = copy routes
+  for i in 0..routes.size by 100 {
+    rival = "AS{i % providers}"
+    disputed.push(Route { prefix: routes[i].prefix, record: rival })
+    settled[i].record = "{rival} or {routes[i].record}"
+  }
+
+  start = Clock.monotonic()
+  table = builder_of(disputed).build_with(records => records.join(" or "))
+  Console.print("building with {disputed.size - routes.size} disputes: {Clock.monotonic() - start}")
+  check(table.bytes() == build(settled).bytes(), "bytes after settling")
 }
 
 // Checks that the blocks follow on from each other, and that they build the same table.
@@ -242,6 +260,7 @@ fn main() {
   table = Table.open(saved)
   Console.print("opening: {Clock.monotonic() - start}")
   check(build(routes.reversed()).bytes() == built.bytes(), "bytes in another order")
+  time_settling(routes)
 
   var plain = addr.Table<Text>.new()
   for route in routes { _ = plain.put(route.prefix, route.record) }
