@@ -1,6 +1,7 @@
 // The spec's promises, proved about the calls that a user makes.
 
 import addr { Addr, Net }
+import ./core/builders { is_settled_match }
 import ./core/paths { host_bits, is_plain, widened }
 import ./netlabels { Builder, Change, Conflict, Found, Table, TooLarge }
 
@@ -41,6 +42,35 @@ spec fn is_longest(routes: [Route], route: Route, visitor: Addr) -> Bool {
   route.prefix.contains(visitor) and every other in routes {
     if other.prefix.contains(visitor) { host_bits(route.prefix) <= host_bits(other.prefix) }
   }
+}
+
+// A claim is only proved for the rules that are passed to it, so this passes one that looks up its
+// answers. On any one build, that can act as any rule that only goes by what it's handed.
+pub fn settled(take builder: Builder, answers: Answers) -> Table fails TooLarge {
+  // An address has its longest prefix's record, which is the rule's if that prefix is disputed.
+  claim if succeeds {
+    every visitor: Addr {
+      is_settled_match(
+        old builder.given,
+        visitor,
+        result.lookup(visitor).record,
+        records => answer_for(answers, records),
+      )
+    }
+  }
+
+  claim if fails { old builder.given.size > 16_000_000 }
+
+  // If no prefix is disputed, the rule changes nothing.
+  claim if (old builder).build() returns plain { succeeds and result.bytes() == plain.bytes() }
+
+  builder.build_with(records => answer_for(answers, records))
+}
+
+pub type Answers = Map<List<List<u8>>, List<u8>>
+
+fn answer_for(answers: Answers, records: [[u8]]) -> List<u8> {
+  answers.get(records.map(record => copy record)) else []
 }
 
 pub fn blocks_of(table: Table, label: [u8]) -> List<Net> {

@@ -1,6 +1,6 @@
 // Collects prefixes and their records, and turns them into a table.
 
-part compacting, disputes, matching
+part compacting, disputes, matching, settling
 
 import addr { Addr, Net }
 import ./encoding
@@ -126,12 +126,35 @@ pub fn Builder.build(take self) -> Table fails Conflict | TooLarge {
 // The rule is called once for each such prefix, in address order, and is handed those records, each
 // once and sorted by their bytes.
 pub fn Builder.build_with(take self, rule: fn([[u8]]) -> List<u8>) -> Table fails TooLarge {
+  claim if succeeds {
+    every visitor: Addr {
+      is_settled_match(old @given, visitor, result.record_of(visitor), rule)
+    }
+  }
+
+  claim if old @given.size <= 16_000_000 { succeeds }
+
+  spec given = @given
   var entries = take @entries, records = take @records
   trees.sort(edit entries[0])
   trees.sort(edit entries[1])
 
+  spec before = entries
+  spec first_records = records
   settle(edit entries[0], edit records, rule)
+  spec v4_records = records
+  proof stays_faithful(given, first_records, v4_records, before[1], :v6)
   settle(edit entries[1], edit records, rule)
+
+  prove every visitor: Addr {
+    is_settled_match(given, visitor, record_named(records, last_match_for(entries, visitor)), rule)
+  } by {
+    if tree_of(visitor) == :v4 {
+      last_match_is_settled(given, before[0], first_records, entries[0], v4_records, visitor, rule)
+    } else {
+      last_match_is_settled(given, before[1], v4_records, entries[1], records, visitor, rule)
+    }
+  }
 
   fold_families(records, entries)
 }
@@ -193,6 +216,58 @@ spec fn is_narrowest(given: [Given], visitor: Addr, prefix: Net) -> Bool {
   }
 }
 
+// The same, where a disputed prefix has the record that the rule returns for it.
+pub spec fn is_settled_match(
+  given: [Given],
+  visitor: Addr,
+  answer: [u8]?,
+  rule: fn([[u8]]) -> List<u8>,
+) -> Bool {
+  record = answer else return every each in given { not each.prefix.contains(visitor) }
+  any each in given {
+    each.prefix.contains(visitor)
+      and is_narrowest(given, visitor, each.prefix)
+      and is_settled_as(given, each, record, rule)
+  }
+}
+
+spec fn is_settled_as(
+  given: [Given],
+  each: Given,
+  record: [u8],
+  rule: fn([[u8]]) -> List<u8>,
+) -> Bool {
+  if every other in given { not disagree(each, other) } { return each.record == record }
+  any handed: [[u8]] {
+    are_records_of(given, each.prefix, handed) and gives(rule, handed, record)
+  }
+}
+
+spec fn gives(rule: fn([[u8]]) -> List<u8>, handed: [[u8]], record: [u8]) -> Bool {
+  opaque
+
+  rule(handed) == record
+}
+
+// Whether these are just the records that the prefix was given, each once and sorted.
+spec fn are_records_of(given: [Given], prefix: Net, handed: [[u8]]) -> Bool {
+  opaque
+
+  is_ascending(handed)
+    and (every record in handed {
+      any each in given { is_same_block(each.prefix, prefix) and each.record == record }
+    })
+    and every each in given {
+      if is_same_block(each.prefix, prefix) {
+        any record in handed { each.record == record }
+      }
+    }
+}
+
+spec fn is_ascending(records: [[u8]]) -> Bool {
+  every i in 1..records.size { records[i - 1].less(records[i]) }
+}
+
 pub spec fn has_conflict(given: [Given]) -> Bool {
   any a in given {
     any b in given { disagree(a, b) }
@@ -201,7 +276,9 @@ pub spec fn has_conflict(given: [Given]) -> Bool {
 
 // Whether one block of addresses has two records.
 spec fn disagree(a: Given, b: Given) -> Bool {
-  family_for(a.prefix) == family_for(b.prefix)
-    and prefix_for(a.prefix) == prefix_for(b.prefix)
-    and a.record != b.record
+  is_same_block(a.prefix, b.prefix) and a.record != b.record
+}
+
+spec fn is_same_block(a: Net, b: Net) -> Bool {
+  family_for(a) == family_for(b) and prefix_for(a) == prefix_for(b)
 }

@@ -152,9 +152,17 @@ proof fn best_is_longest_match(
     is_best(entries, path_of(visitor), leaf)
   claim is_longest_match(given, visitor, record_named(records, leaf))
 
-  family = tree_of(visitor)
-  path = path_of(visitor)
-  prove every each in given {
+  covering_is_containing(given, visitor)
+}
+
+// An address's path is covered by the prefixes that contain it, and by no twin.
+proof fn covering_is_containing(given: [Given], visitor: Addr) {
+  spec family = tree_of(visitor)
+  spec path = path_of(visitor)
+
+  require every each in given { paths.is_proper(each.prefix) }
+
+  claim every each in given {
     each.prefix.contains(visitor)
         == (family_for(each.prefix) == family and covers(prefix_for(each.prefix), path))
       and prefix_for(each.prefix).length
@@ -163,7 +171,7 @@ proof fn best_is_longest_match(
     paths.network_is_a_block(each.prefix)
   }
 
-  prove every each in given {
+  claim every each in given {
     if family_for(each.prefix) == family and twin_for(each.prefix) is some(twin) {
       not covers(twin, path)
     }
