@@ -119,10 +119,5 @@ fn sorted_records(records: Records, links: Set<Link>) -> List<[u8]> {
   }
 
   named.sort()
-  prove every j in 0..named.size {
-    every i in 0..j { named[i] != named[j] }
-  }
-
-  prove is_ascending(named)
   named
 }

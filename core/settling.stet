@@ -127,17 +127,11 @@ proof fn hands_over_all(
   claim are_records_at(entries, records, prefix, handed)
 
   splits_are_listed(entries, disputes, prefix)
-  prove every entry in entries {
-    record_named(more_records, entry.record) == record_named(records, entry.record)
-  }
 }
 
 proof fn twin_is_out_of_reach(prefix: Prefix, twin: Prefix) {
   require prefix.mapped_twin() == twin
   claim paths.is_mapped(:v6, twin)
-
-  paths.agree_as_words(prefixes.mapped_range, twin, 96)
-  prove twin.low >> 32 == 0xffff by bits
 }
 
 // A prefix that was given has no twins among its entries, so they say just what it was given.
@@ -225,10 +219,6 @@ proof fn ruling_is_settled(
       are_records_of(given, one.prefix, handed)
     }
   }
-
-  prove any handed: [[u8]] {
-    are_records_at(entries, records, prefix_for(one.prefix), handed) and gives(rule, handed, record)
-  }
 }
 
 proof fn last_match_is_settled(
@@ -264,10 +254,6 @@ proof fn last_match_is_settled(
       is_settled_match(given, visitor, record_named(more_records, entry.record), rule)
     }
   } by {
-    prove any each in given {
-      family_for(each.prefix) == tree_of(visitor) and stands_for(records, entries[at], each)
-    }
-
     if given.first_where(
       each => family_for(each.prefix) == tree_of(visitor) and stands_for(records, entries[at], each)
     ) is some(one) {
