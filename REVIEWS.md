@@ -1,5 +1,43 @@
 # Reviews
 
+## 2027-01-07, at a8cfa7c
+I found no new bug, and no wrong answer. I looked where the review below didn't.
+
+**That review's bug is still open.** It also stops an HTTP server that only looks its visitors up, which
+is the spec's own use. `must only panic explicitly` doesn't get around it, and a program that only calls
+`blocks_where` fails too. The package's own `stet release` passes, so that doesn't notice it either.
+
+### For the owner to decide
+1. **Should the weekly job go live if it couldn't print what moved?** Give 11.0.0.0/8 "eu" in live.bin
+   and "us" in feed.bin, and run README.md's weekly job with its output on a full disk (`>/dev/full`).
+   It says that it couldn't write its output, and exits with 101, but it has already replaced live.bin.
+   A second run prints nothing and exits with 0, so `11.0.0.0/8: eu to us` is never reported, and the
+   old table is gone. It does that with a million routes too. If it can't save export.txt, it leaves
+   live.bin as it was. I haven't called this a bug, since the table is right and the first run does
+   fail, but callers will copy that example.
+
+### What I tried
+All of it was from separate programs that import the package.
+- Other targets, through a wrapper that exports a few calls. 1,500 drawn pairs of tables, called from
+  Python, matched a model of my own in lookups, every listing, changes and overlays. JavaScript (release
+  and development) and Wasm gave the same answers and bytes, and the same bytes for a build and an
+  overlay of 1.25 million routes.
+- Speed there. In JavaScript, that build took 16 s, opening 3 s, and the overlay 28 s and over 2 GB.
+  Wasm took 1.1 s, 0.2 s and 1.8 s. README.md only gives native times.
+- A server on four cores with a full-size table, and eight callers who made 10,000 lookups and swapped
+  the table 200 times. Each answer was the old table's or the new one's.
+- The largest inputs. Every /24 with a record of its own (16,777,216) built in 9 s. 44 records of
+  100 MB, which takes offsets past 2^32, all read back. I also built 16 million repeats of one prefix,
+  millions of prefixes in falling or rising-then-falling order, and a million /128s. Apart from the
+  100 MB records, I laid each table over itself, and got the same bytes and no changes.
+- Adding to a builder after a build or a conflict, building it again, and a rule that builds a table.
+- Networks read from JSON, or from bytes with one byte changed in every way. None reached `add`'s panic.
+- Releasing eight small programs, each plain, with `claim never panics` or with
+  `must only panic explicitly`. Apart from the open bug, only `never panics` on an overlay was refused,
+  and README.md doesn't promise that.
+- The weekly job, with its tables behind links, with live.bin linked to feed.bin, twice at once, and
+  killed at five moments. live.bin was always whole.
+
 ## 2027-01-07, at e68348b
 I found one bug, and no wrong answer.
 
