@@ -1,4 +1,8 @@
-"""Makes new programs that import this package, as a user would."""
+"""Makes new programs that import this package, as a user would.
+
+A release proves the package's claims for just the code that the program reaches, so a proof that
+passes in this project can fail in a program that uses less of it.
+"""
 
 import atexit
 import re
@@ -54,3 +58,11 @@ def readme_examples():
             [source] = sources
             examples[section.splitlines()[0]] = (source, re.findall(r"`(may [^`]+)`", section))
     return examples
+
+
+def expect_each_call(owner, sources):
+    """Fails if this type of the package's has a call that none of the sources makes."""
+    core = "".join(path.read_text() for path in (PACKAGE / "core").glob("*.stet"))
+    calls = re.findall(rf"^pub fn {owner}\.(\w+)", core, flags=re.M)
+    untried = [call for call in calls if f".{call}(" not in "".join(sources)]
+    expect(untried, [], f"{owner}'s calls that have no program")
