@@ -18,6 +18,7 @@ None.
 10. A disputed prefix gets just what my rule returned for it, and the longest prefix still decides
     each address.
 11. If no prefix is disputed, giving a rule changes nothing.
+12. I can release my program, whichever of the package's calls it uses.
 
 ## Other rules
 - Adding a prefix again with the same record changes nothing. An IPv4 prefix and its ::ffff: form are

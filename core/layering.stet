@@ -34,8 +34,8 @@ spec fn marks_solid(stored: Sections, is_solid: [Bool], count: Int) -> Bool {
 
 spec fn has_solid_halves(stored: Sections, is_solid: [Bool], link: Int) -> Bool {
   0 <= link <= stored.last_link()
-    and is_solid.get(stored.half(Link(link), 0)) == true
-    and is_solid.get(stored.half(Link(link), 1)) == true
+    and is_solid.get(link_below(stored, Link(link), 0)) == true
+    and is_solid.get(link_below(stored, Link(link), 1)) == true
 }
 
 // Whether the link stands for the stack's two subtrees, with one laid over the other.

@@ -10,7 +10,7 @@ import ./prefixes { Bit, Family, Prefix }
 import ./sections { Sections }
 import ./tables { Table }
 import ./trees { Link, Node, TooLarge, Tree, no_record }
-import ./walks { descend, leaf_of, record_at, record_of }
+import ./walks { descend, leaf_of, link_below, record_at, record_of }
 
 // One of the two tables.
 type Layer {

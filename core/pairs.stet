@@ -9,7 +9,7 @@ import ./paths { is_in, is_plain, widened }
 import ./prefixes { Bit, Family, Prefix }
 import ./sections { Sections }
 import ./trees { Link }
-import ./walks { descend, leaf_of, record_of }
+import ./walks { descend, leaf_of, link_below, record_of }
 
 // A block, and the link that each table has for it.
 type Pair { family: Family, prefix: Prefix, left: Link, right: Link }
@@ -177,6 +177,6 @@ pub spec fn is_closed(left: Sections, right: Sections, matches: [Link?], link: I
   if link < 0 or link >= matches.size or link > left.last_link() { return false }
   other = matches[link] else return true
   other <= right.last_link()
-    and are_matched(matches, left.half(Link(link), 0), right.half(other, 0))
-    and are_matched(matches, left.half(Link(link), 1), right.half(other, 1))
+    and are_matched(matches, link_below(left, Link(link), 0), link_below(right, other, 0))
+    and are_matched(matches, link_below(left, Link(link), 1), link_below(right, other, 1))
 }

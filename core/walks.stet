@@ -17,6 +17,12 @@ pub spec fn descend(stored: Sections, family: Family, path: Prefix, depth: Int) 
   if is_node(stored, link) { stored.child(link, bit_of(path, depth - 1)) } else { link }
 }
 
+// Where one more bit leads. A type's claim has to use this, and not `Sections.half`. Every importer
+// proves such claims, but can only rely on the `proved require` of a function that it runs.
+pub spec fn link_below(stored: Sections, link: Link, bit: Bit) -> Link {
+  if is_node(stored, link) { stored.child(link, bit) } else { link }
+}
+
 pub spec fn is_node(stored: Sections, link: Int) -> Bool {
   stored.record_count < link <= stored.last_link()
 }
