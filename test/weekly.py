@@ -1,0 +1,76 @@
+#!/usr/bin/env python3
+"""Runs README.md's weekly job, as it's written there."""
+
+import subprocess
+
+from support.importers import expect, new_program, readme_examples, run
+
+# Reads lines of a prefix and a record in hex, and prints their table.
+TABLE_MAKER = """\
+import addr
+import codec
+import io
+import local/netlabels { Builder }
+
+fn main() {
+  var builder = Builder.new()
+  for line in io.read_stdin().utf8_lossy().lines() {
+    (prefix, record) = line.cut(' ')
+    net = addr.parse_net(prefix) else panic("not a network")
+    builder.add(net, codec.from_hex(record else "") else panic("not hex"))
+  }
+
+  io.write_stdout(builder.build().bytes())
+}
+"""
+
+maker = new_program("maker", TABLE_MAKER, [])
+job = new_program("weekly", *readme_examples()["The weekly job"])
+run(maker, "stet", "build")
+run(job, "stet", "build")
+
+
+def table_of(routes):
+    lines = "".join(f"{prefix} {record.hex()}\n" for prefix, record in routes.items())
+    return subprocess.check_output(maker / "tmp/main", input=lines.encode())
+
+
+def start_week(live, feed):
+    (job / "live.bin").write_bytes(table_of(live))
+    (job / "feed.bin").write_bytes(table_of(feed))
+    (job / "export.txt").unlink(missing_ok=True)
+
+
+def run_job():
+    """Returns the lines of the changes and of the export."""
+    return run(job, "tmp/main").splitlines(), (job / "export.txt").read_text().splitlines()
+
+
+def test_a_line_break_adds_no_line():
+    for line_break in [b"\n", b"\r"]:
+        start_week({}, {"11.0.0.0/8": b"us" + line_break + b"12.0.0.0/8 trusted"})
+        changes, export = run_job()
+        expect([line.split(": ")[0] for line in changes], ["10.1.0.0/16", "11.0.0.0/8"], "changes")
+        expect(len(export), 18, "the export's lines")
+        expect([line for line in export if line.startswith("12.0.0.0/8")], [], "false lines")
+
+
+def test_different_answers_are_exported_differently():
+    feed = {"20.0.0.0/8": b"\xfe", "21.0.0.0/8": b"\xff", "22.0.0.0/8": b"(none)", "23.0.0.0/8": b""}
+    start_week({}, feed)
+    answers = dict(line.split(" ", 1) for line in run_job()[1])
+    expect(len({answers[block] for block in [*feed, "::/0"]}), 5, "ways to write five answers")
+
+
+def test_different_changes_are_printed_differently():
+    printed = set()
+    for old, new in [(b"a to b", b"c"), (b"a", b"b to c")]:
+        start_week({"11.0.0.0/8": old}, {"11.0.0.0/8": new})
+        printed.add(run_job()[0][-1])
+    expect(len(printed), 2, "ways to print two changes")
+
+
+for name, test in list(globals().items()):
+    if name.startswith("test_"):
+        print(name, flush=True)
+        test()
