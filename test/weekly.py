@@ -1,6 +1,9 @@
 #!/usr/bin/env python3
 """Runs README.md's weekly job, as it's written there."""
 
+import ast
+import random
+import re
 import subprocess
 
 from support.importers import expect, new_program, readme_examples, run
@@ -68,6 +71,44 @@ def test_different_changes_are_printed_differently():
         start_week({"11.0.0.0/8": old}, {"11.0.0.0/8": new})
         printed.add(run_job()[0][-1])
     expect(len(printed), 2, "ways to print two changes")
+
+
+ANSWER = r"""(none|"(?:[ !#-&(-\[\]-~]|\\[tnr\\'"]|\\x[0-9a-f]{2})*")"""
+
+
+def read_back(lines, form):
+    """Returns each line's block and answers. An escape means what it does in Python's bytes."""
+    rows = []
+    for line in lines:
+        match = re.fullmatch(form, line)
+        expect(bool(match), True, f"whether {line!r} is in README.md's form")
+        block, *answers = match.groups()
+        rows.append((block, *(None if a == "none" else ast.literal_eval("b" + a) for a in answers)))
+    return rows
+
+
+def test_every_line_reads_back_as_what_the_tables_say():
+    rng = random.Random(1)
+    bytewise = [bytes([byte]) for byte in range(256)]
+    tricky = [b"none", b" to ", b'"', b"\\", b"\\n", b"\\x41", b"\n", b": ", "ü\u2028".encode()]
+
+    def draw():
+        pieces = [rng.choice(rng.choice([bytewise, tricky])) for _ in range(rng.randrange(5))]
+        return None if rng.random() < 0.1 else b"".join(pieces)
+
+    # The blocks are apart, so none are joined.
+    moves = [(None, byte) for byte in bytewise] + [(draw(), draw()) for _ in range(5000)]
+    moves += [(b"\n" * 100_000, b"\xff" * 100_000)]
+    rows = [(f"100.{i // 128}.{i % 128 * 2}.0/24", *move) for i, move in enumerate(moves)]
+    live = {block: old for block, old, _ in rows if old is not None}
+    feed = {block: new for block, _, new in rows if new is not None}
+    start_week(live, feed)
+    changes, export = run_job()
+
+    moved = [("10.1.0.0/16", None, b"eu")] + [row for row in rows if row[1] != row[2]]
+    expect(read_back(changes, rf"(\S+): {ANSWER} to {ANSWER}"), moved, "changes")
+    labeled = [row for row in read_back(export, rf"(\S+) {ANSWER}") if row[1] is not None]
+    expect(labeled, [("10.1.0.0/16", b"eu"), *feed.items()], "export")
 
 
 for name, test in list(globals().items()):
