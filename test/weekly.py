@@ -111,6 +111,25 @@ def test_every_line_reads_back_as_what_the_tables_say():
     expect(labeled, [("10.1.0.0/16", b"eu"), *feed.items()], "export")
 
 
+def expect_to_fail(what, **how):
+    """Runs the job in a way that has to fail, and leave the live table as it was."""
+    before = (job / "live.bin").read_bytes()
+    done = subprocess.run("tmp/main", cwd=job, stderr=subprocess.DEVNULL, **how)
+    expect(done.returncode != 0, True, f"whether it fails with {what}")
+    expect((job / "live.bin").read_bytes() == before, True, f"whether live.bin is kept with {what}")
+
+
+def test_changes_that_met_a_full_disk_are_reported_next_time():
+    start_week({"11.0.0.0/8": b"eu"}, {"11.0.0.0/8": b"us"})
+    with open("/dev/full", "w") as full:
+        expect_to_fail("a full disk", stdout=full)
+
+    expect(run_job()[0], ['10.1.0.0/16: none to "eu"', '11.0.0.0/8: "eu" to "us"'], "changes")
+    corrected = table_of({"10.1.0.0/16": b"eu", "11.0.0.0/8": b"us"})
+    expect((job / "live.bin").read_bytes(), corrected, "the live table")
+    expect(run_job()[0], [], "changes in a third run")
+
+
 for name, test in list(globals().items()):
     if name.startswith("test_"):
         print(name, flush=True)
