@@ -2,8 +2,10 @@
 """Runs README.md's weekly job, as it's written there."""
 
 import ast
+import os
 import random
 import re
+import resource
 import subprocess
 
 from support.importers import expect, new_program, readme_examples, run
@@ -128,6 +130,43 @@ def test_changes_that_met_a_full_disk_are_reported_next_time():
     corrected = table_of({"10.1.0.0/16": b"eu", "11.0.0.0/8": b"us"})
     expect((job / "live.bin").read_bytes(), corrected, "the live table")
     expect(run_job()[0], [], "changes in a third run")
+
+
+def with_files_of_at_most(size):
+    """Makes a write fail at this size. Python ignores the signal, and now so does the job."""
+    return {
+        "preexec_fn": lambda: resource.setrlimit(resource.RLIMIT_FSIZE, (size, size)),
+        "restore_signals": False,
+    }
+
+
+def test_it_only_goes_live_once_everything_is_written():
+    # The second week's output is larger than any buffer.
+    for count in [1, 20_000]:
+        feed = {f"100.{i // 128}.{i % 128 * 2}.0/24": b"us" for i in range(count)}
+        start_week({}, feed)
+        changes_size, export_size = (len("\n".join(lines)) + 1 for lines in run_job())
+        expect((job / "live.bin").stat().st_size < export_size // 2, True, "room for live.bin")
+        start_week({}, feed)
+
+        # The report goes at the end of a file that's nearly as large as a file may be.
+        for room in [0, 1, changes_size // 2, changes_size - 1]:
+            with open(job / "report.txt", "a") as report:
+                report.truncate(10 * export_size - room)
+                limit = with_files_of_at_most(10 * export_size)
+                expect_to_fail(f"room for {room} bytes of changes", stdout=report, **limit)
+
+        for room in [export_size // 2, export_size - 1]:
+            limit = with_files_of_at_most(room)
+            expect_to_fail(f"room for {room} bytes of export", stdout=subprocess.DEVNULL, **limit)
+
+        reader, writer = os.pipe()
+        os.close(reader)
+        with open(writer, "w") as pipe:
+            expect_to_fail("no reader", stdout=pipe)
+
+        with open(os.devnull) as unwritable:
+            expect_to_fail("an output that can't be written", stdout=unwritable)
 
 
 for name, test in list(globals().items()):
