@@ -19,7 +19,8 @@ None.
     each address.
 11. If no prefix is disputed, giving a rule changes nothing.
 12. I can release my program, whichever of the package's calls it uses.
-13. Each line of the weekly job's changes and export says just what the tables say.
+13. The weekly job goes live only once it has written its changes and its export, and each of their
+    lines says just what the tables say.
 
 ## Other rules
 - Adding a prefix again with the same record changes nothing. An IPv4 prefix and its ::ffff: form are
