@@ -14,6 +14,7 @@ import ./core/builders
 import ./core/changes
 import ./core/exporting
 import ./core/listing
+import ./core/overlays
 import ./core/sections
 import ./core/tables
 import ./core/trees
@@ -25,9 +26,11 @@ pub type Blocks = listing.Blocks
 pub type AllBlocks = exporting.AllBlocks
 pub type Change = changes.Change
 pub type Changes = changes.Changes
+pub type WorkLimit = overlays.WorkLimit
 
 pub type Conflict = builders.Conflict
 pub type TooLarge = trees.TooLarge
+pub type TooMuchWork = overlays.TooMuchWork
 pub type Damaged = sections.Damaged
 
 // A prefix and its record, as the claims on a Builder see them. Only proofs can use it.

@@ -32,6 +32,16 @@ type Layers {
 // The link that each table has for one block.
 type Stack { lower: Link, upper: Link }
 
+// How many steps an overlay may take, beyond one for each node of its two tables.
+pub type WorkLimit = Int where it >= 0
+
+// An overlay needed more steps than this limit allows.
+pub data TooMuchWork { limit: WorkLimit }
+
+TooMuchWork is Shown {
+  fn text(self) -> Text { "the overlay needs more work than its limit of {@limit} allows" }
+}
+
 // What an address gets, given its answers in the two tables.
 pub spec fn answer(lower: [u8]?, upper: [u8]?, eraser: [u8]?) -> [u8]? {
   if upper is none { lower } else if upper == eraser { none } else { upper }

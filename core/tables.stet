@@ -7,7 +7,7 @@ import ./encoding
 import ./exporting { AllBlocks }
 import ./listing { Blocks }
 import ./minimal
-import ./overlays
+import ./overlays { TooMuchWork, WorkLimit }
 import ./paths { top_bits_of, widened }
 import ./prefixes { Bit, Family, Prefix }
 import ./sections { Damaged, Sections }
@@ -205,6 +205,14 @@ pub fn Table.overlaid_with(self, upper: Table, eraser: [u8]? = none) -> Table fa
     }
   }
 
+  overlays.overlay(@stored, upper.stored, eraser)
+}
+
+// Returns the same table as `overlaid_with`, or fails if that takes too much work. An overlay takes
+// a step for each different pair of subtrees that lie over each other. It may take one for each of
+// the two tables' nodes, and `limit` more.
+pub fn Table.overlaid_within(self, upper: Table, _limit: WorkLimit, eraser: [u8]? = none) -> Table
+    fails TooLarge | TooMuchWork {
   overlays.overlay(@stored, upper.stored, eraser)
 }
 

@@ -28,6 +28,7 @@ READS = [
     "table.node_count() == 10",
     "table.link_width() == 4",
     "table.overlaid_with(table).bytes() == table.bytes()",
+    "table.overlaid_within(table, 0).bytes() == table.bytes()",
 ]
 
 # README.md advises claiming that a reader never panics.

@@ -12,15 +12,15 @@ pub fn even_and_odd() -> Table {
   Table.open(encoding.encode(["a", "b"], nodes, [0, 130]))
 }
 
-// Gives each odd IPv6 address the number that its ten bits from `start` spell, and each even one
-// "even". That takes 1,024 nodes for each bit after those ten.
-pub fn remembering(start: Int) -> Table {
-  records = List.filled_by(1024, number => number.zero_pad(4)) + ["even"]
-  var nodes = List<Node>(), level = List.filled_by(1024, number => Link(number + 1))
+// Gives each odd IPv6 address the number that some of its bits from `start` spell, and each even
+// one "even". With ten bits, that takes 1,024 nodes for each later bit.
+pub fn remembering(start: Int, bits: Int = 10) -> Table {
+  records = List.filled_by(1 << bits, number => number.zero_pad(4)) + ["even"]
+  var nodes = List<Node>(), level = List.filled_by(1 << bits, number => Link(number + 1))
   for depth in reverse 0..128 {
     halves: List<Node> = if depth == 127 {
       level.map(link => [Link(records.size), link])
-    } else if start <= depth < start + 10 {
+    } else if start <= depth < start + bits {
       level.chunks(2).map(two => [two[0], two[1]])
     } else {
       level.map(link => [link, link])
