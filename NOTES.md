@@ -21,6 +21,8 @@ None.
 12. I can release my program, whichever of the package's calls it uses.
 13. The weekly job goes live only once it has written its changes and its export, and each of their
     lines says just what the tables say.
+14. An overlay with a limit gives me the very table that I'd get without one, or fails. It never gives
+    me part of one.
 
 ## Other rules
 - Adding a prefix again with the same record changes nothing. An IPv4 prefix and its ::ffff: form are
@@ -47,6 +49,10 @@ None.
 - No listed block lies within ::ffff:0:0/96, but an IPv6 block may reach across it. So ::fffe:0:0/96
   on its own is reported as ::fffe:0:0/95.
 - Any record can be an overlay's eraser, even the empty one. It only erases in the upper table.
-- An overlay, the whole listing and the changes each take seconds at most for a million routes. If a
-  tiny table stands for more blocks than could be listed, an overlay, the next block and the next
+- The same tables and limit always have the same outcome, whatever the eraser and however the tables'
+  nodes are ordered. A limit can't be negative.
+- In a native build, an overlay, the whole listing and the changes each take seconds for a million
+  routes. If a tiny table stands for more blocks than could be listed, the next block and the next
   change still take only a moment.
+- An overlay with no limit can take time and memory by the product of the two tables' sizes, even if
+  its result is small. With one, they go by the limit and the sum of the sizes.

@@ -39,7 +39,19 @@ pub type WorkLimit = Int where it >= 0
 pub data TooMuchWork { limit: WorkLimit }
 
 TooMuchWork is Shown {
-  fn text(self) -> Text { "the overlay needs more work than its limit of {@limit} allows" }
+  fn text(self) -> Text {
+    "the overlay needs more work than its limit of {@limit} allows"
+  }
+}
+
+// The count starts below zero, by the number of nodes in the two tables.
+type Work { limit: WorkLimit?, extra_steps: Int }
+
+fn Work.take_step(edit self) fails TooMuchWork {
+  if @limit is some(limit) {
+    if @extra_steps >= limit { fail TooMuchWork { limit } }
+    @extra_steps += 1
+  }
 }
 
 // What an address gets, given its answers in the two tables.
@@ -47,8 +59,10 @@ pub spec fn answer(lower: [u8]?, upper: [u8]?, eraser: [u8]?) -> [u8]? {
   if upper is none { lower } else if upper == eraser { none } else { upper }
 }
 
-pub fn overlay(lower: Sections, upper: Sections, eraser: [u8]?) -> Table fails TooLarge {
+pub fn overlay(lower: Sections, upper: Sections, eraser: [u8]?, limit: WorkLimit?) -> Table
+    fails TooLarge | TooMuchWork {
   proved require checks.is_valid(lower) and checks.is_valid(upper)
+  claim if fails TooMuchWork(_) { limit is not none }
   claim if succeeds {
     every visitor: Addr {
       result.record_of(visitor)
@@ -64,9 +78,10 @@ pub fn overlay(lower: Sections, upper: Sections, eraser: [u8]?) -> Table fails T
   layers = Layers { lower: lower_layer, upper: upper_layer, is_solid: find_solid(upper) }
 
   var tree = Tree.new(u32.of(records.size) else fail TooLarge {}), done = Map<Stack, Link>()
-  v4 = flatten(layers, edit tree, edit done, layers.whole(:v4))
+  var work = Work { limit, extra_steps: -(Int(lower.node_count) + upper.node_count) }
+  v4 = flatten(layers, edit tree, edit done, edit work, layers.whole(:v4))
   spec v4_nodes = tree.nodes
-  v6 = flatten(layers, edit tree, edit done, layers.whole(:v6))
+  v6 = flatten(layers, edit tree, edit done, edit work, layers.whole(:v6))
 
   proof stays_flat(layers, tree.record_count, v4_nodes, tree.nodes, v4, layers.whole(:v4))
   prove every visitor: Addr {
@@ -165,12 +180,18 @@ fn Layers.leaf(self, stack: Stack) -> Link? {
 // them, lower half first, which gives the same bytes. Each stack is only worked out once, however
 // many blocks share it.
 // allow(deep-input): each call takes a bit of an address, so it's at most 128 deep.
-fn flatten(layers: Layers, edit tree: Tree, edit done: Map<Stack, Link>, stack: Stack) -> Link
-    fails TooLarge {
+fn flatten(
+  layers: Layers,
+  edit tree: Tree,
+  edit done: Map<Stack, Link>,
+  edit work: Work,
+  stack: Stack,
+) -> Link fails TooLarge | TooMuchWork {
   proved require layers.has(stack) and layers.leaves_fit(tree.record_count)
   proved require are_flat(layers, tree.record_count, tree.nodes, done)
   claim tree.record_count == old tree.record_count and (old tree.nodes).is_prefix_of(tree.nodes)
-  claim succeeds or tree.is_full()
+  claim if fails TooLarge(_) { tree.is_full() }
+  claim work.limit == old work.limit and if fails TooMuchWork(_) { work.limit is not none }
   claim terminates
   claim if succeeds {
     is_flat(layers, tree.record_count, tree.nodes, result, stack)
@@ -185,9 +206,11 @@ fn flatten(layers: Layers, edit tree: Tree, edit done: Map<Stack, Link>, stack: 
   may_recur = layers.lower.may_recur(stack.lower) and layers.upper.may_recur(stack.upper)
   if may_recur and done.get(stack) is some(link) { return link }
 
-  first = flatten(layers, edit tree, edit done, layers.half(stack, 0))
+  // A step makes two more calls, and adds at most one node and one stack.
+  work.take_step()
+  first = flatten(layers, edit tree, edit done, edit work, layers.half(stack, 0))
   spec with_first = tree.nodes
-  second = flatten(layers, edit tree, edit done, layers.half(stack, 1))
+  second = flatten(layers, edit tree, edit done, edit work, layers.half(stack, 1))
   spec with_second = tree.nodes
   link = tree.join(first, second)
 

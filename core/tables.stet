@@ -205,15 +205,22 @@ pub fn Table.overlaid_with(self, upper: Table, eraser: [u8]? = none) -> Table fa
     }
   }
 
-  overlays.overlay(@stored, upper.stored, eraser)
+  overlays.overlay(@stored, upper.stored, eraser, limit: none) catch TooMuchWork(_) { never }
 }
 
 // Returns the same table as `overlaid_with`, or fails if that takes too much work. An overlay takes
 // a step for each different pair of subtrees that lie over each other. It may take one for each of
 // the two tables' nodes, and `limit` more.
-pub fn Table.overlaid_within(self, upper: Table, _limit: WorkLimit, eraser: [u8]? = none) -> Table
+pub fn Table.overlaid_within(self, upper: Table, limit: WorkLimit, eraser: [u8]? = none) -> Table
     fails TooLarge | TooMuchWork {
-  overlays.overlay(@stored, upper.stored, eraser)
+  claim if succeeds {
+    every visitor: Addr {
+      result.record_of(visitor)
+        == overlays.answer(@record_of(visitor), upper.record_of(visitor), eraser)
+    }
+  }
+
+  overlays.overlay(@stored, upper.stored, eraser, limit)
 }
 
 // Returns each record that some address has, once, in the order of their bytes.

@@ -12,6 +12,7 @@ const v6_prefixes = 250_000
 const providers = 70_000
 const regions = 250
 const lookups = 1_000_000
+const usual_limit = 25_000_000  // README.md gives this for an overlay's work.
 
 data Route { prefix: Net, record: Text }
 
@@ -215,9 +216,14 @@ fn time_weekly_job(
   for route in routes { _ = plain_upper.put(route.prefix, route.record) }
   upper = build(routes)
 
-  start = Clock.monotonic()
+  var start = Clock.monotonic()
   corrected = table.overlaid_with(upper, eraser: "-")
   Console.print("overlaying {routes.size} prefixes: {Clock.monotonic() - start}")
+
+  start = Clock.monotonic()
+  limited = table.overlaid_within(upper, usual_limit, eraser: "-")
+  Console.print("overlaying them within a limit: {Clock.monotonic() - start}")
+  check(limited.bytes() == corrected.bytes(), "bytes within a limit")
 
   edges = borders + find_borders(plain_upper, routes)
   for edge in edges {

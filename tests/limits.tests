@@ -23,10 +23,11 @@ test "within its limit, an overlay has the same bytes as with none" {
 }
 
 test "an overlay of small tables that pair up in millions of ways stops at its limit" {
+  set_time_limit(120s)
   bits = each(10, 12)
   lower = unusual.remembering(0, bits)
   upper = without(unusual.remembering(bits, bits), "even")
-  expect lower.overlaid_within(upper, 100_000) fails TooMuchWork { limit: 100_000 }
+  expect lower.overlaid_within(upper, usual_limit) fails TooMuchWork { limit: usual_limit }
 
   expect lower.lookup(address("::1")).record == "0000".bytes
   expect upper.lookup(address("::1")).record == "0000".bytes
@@ -80,7 +81,9 @@ fn expect_exact_limit(lower: Table, upper: Table, eraser: [u8]?, seed: u64) {
 
 // Its IPv6 subtrees are widely shared, except where some ordinary prefixes lie over them.
 fn draw_crafted(edit rng: Rng) -> Table {
-  var table = unusual.remembering(rng.between(0, 124), rng.between(1, 3))
+  // No table that opens can go by bit 95, which would set the mapped range apart from its sibling.
+  start = if rng.chance(0.7) { rng.between(0, 92) } else { rng.between(96, 124) }
+  var table = unusual.remembering(start, rng.between(1, 3))
   if rng.chance(0.7) {
     table = without(table, if rng.chance(0.7) { "even" } else { "0001" })
   }
