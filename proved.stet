@@ -3,7 +3,7 @@
 import addr { Addr, Net }
 import ./core/builders { is_settled_match }
 import ./core/paths { host_bits, is_plain, widened }
-import ./netlabels { Builder, Change, Conflict, Found, Table, TooLarge }
+import ./netlabels { Builder, Change, Conflict, Found, Table, TooLarge, TooMuchWork, WorkLimit }
 
 pub data Route { prefix: Net, record: List<u8> }
 
@@ -212,4 +212,16 @@ pub fn corrected(feed: Table, corrections: Table, eraser: [u8]?) -> Table fails 
   }
 
   feed.overlaid_with(corrections, eraser)
+}
+
+pub fn corrected_within(feed: Table, corrections: Table, limit: WorkLimit, eraser: [u8]?) -> Table
+    fails TooLarge | TooMuchWork {
+  // A limit never leaves part of a table: each address has the record that it would have with none.
+  claim if succeeds and feed.overlaid_with(corrections, eraser) returns whole {
+    every visitor: Addr {
+      result.lookup(visitor).record == whole.lookup(visitor).record
+    }
+  }
+
+  feed.overlaid_within(corrections, limit, eraser)
 }
