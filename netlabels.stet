@@ -5,8 +5,8 @@
 // label. To keep a table, save its `bytes()`, and pass them to `Table.open` later. If a prefix
 // may have several records, `build_with` takes a rule that settles it.
 //
-// `overlaid_with` lays corrections over a table, `changes_to` lists the addresses that moved, and
-// `all_blocks` lists the whole table.
+// `overlaid_with` lays corrections over a table, and `overlaid_within` does that with a limit on
+// its work. `changes_to` lists the addresses that moved, and `all_blocks` lists the whole table.
 
 pub module
 
