@@ -132,6 +132,18 @@ def test_changes_that_met_a_full_disk_are_reported_next_time():
     expect(run_job()[0], [], "changes in a third run")
 
 
+def test_a_feed_that_is_cut_short_changes_nothing():
+    start_week({}, {"11.0.0.0/8": b"eu"})
+    run_job()
+    export = (job / "export.txt").read_bytes()
+    (job / "feed.bin").write_bytes(table_of({"11.0.0.0/8": b"us"})[:-1])
+    with open(job / "report.txt", "w") as report:
+        expect_to_fail("a feed that's cut short", stdout=report)
+
+    expect((job / "report.txt").read_text(), "", "changes")
+    expect((job / "export.txt").read_bytes(), export, "last week's export")
+
+
 def with_files_of_at_most(size):
     """Makes a write fail at this size. Python ignores the signal, and now so does the job."""
     return {

@@ -1,7 +1,7 @@
 import addr { Net }
 import netlabels { Blocks }
 import ./cases
-import ./helpers { Given, build, table_of }
+import ./helpers { Given, build, net, table_of }
 import ./model
 
 fn shown(take blocks: Blocks) -> Text { (take blocks).map(block => "{block}").join(" ") }
@@ -34,6 +34,15 @@ test "no block is inside the mapped range, where it would stand for IPv4 address
   table = table_of(["::fffc:0:0/94 a", "::fffe:0:0/97 b"])
   expect shown(table.blocks("a")) == "::fffc:0:0/95 ::fffe:8000:0/97"
   expect shown(table.blocks("b")) == "::fffe:0:0/97"
+}
+
+test "two listings can be read in turns, and each stays at its end" {
+  table = table_of(["10.0.0.0/8 office", "10.64.0.0/10 lab"])
+  var one = table.blocks("office"), other = table.blocks("office")
+  for expected in [some(net("10.0.0.0/10")), some(net("10.128.0.0/9")), none, none] {
+    expect one.next() == expected
+    expect other.next() == expected
+  }
 }
 
 fn expect_fewest_blocks(given: [Given], blocks: [Net], is_labeled: fn(Str) -> Bool) {

@@ -1,7 +1,9 @@
 import netlabels { Conflict, Table }
 import random
 import ./cases
-import ./helpers { Given, address, build, builder_of, line_for, net, parsed, table_of }
+import ./helpers {
+  Given, address, build, builder_of, changes_between, line_for, net, parsed, table_of,
+}
 import ./model
 
 fn table_with(lines: [Str], rule: fn([[u8]]) -> List<u8>) -> Table {
@@ -48,6 +50,13 @@ test "a rule may return the empty record" {
   table = table_with(["2001::/16 c", "2001:db8::/32 a", "2001:db8::/32 b"], _ => "")
   expect answer(table, "2001:db8::1") == "2001:db8::/32 ''"
   expect answer(table, "2001:db9::1") == "2001:db9::/32 'c'"
+}
+
+test "a rule's record can be an overlay's eraser" {
+  lower = table_of(["10.0.0.0/8 eu"])
+  upper = table_with(["10.0.0.0/9 x", "10.0.0.0/9 y"], _ => "")
+  expect changes_between(lower, lower.overlaid_with(upper, eraser: ""))
+    == ["10.0.0.0/9 'eu' to none"]
 }
 
 test "the empty record can be in a dispute, and the families are settled apart" {

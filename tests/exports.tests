@@ -1,6 +1,6 @@
 import netlabels { Builder, Table }
 import ./cases
-import ./helpers { Given, build, line_for, table_of }
+import ./helpers { Given, address, build, line_for, net, table_of }
 import ./model
 import ./unusual
 
@@ -37,6 +37,15 @@ test "the whole listing steps over the mapped range" {
   lines = shown(table_of(["::fffe:0:0/97 a"]))
   at = try lines.find("::fffe:0:0/97 'a'")
   expect lines[at + 1..at + 3] == ["::fffe:8000:0/97 none", "::1:0:0:0/80 none"]
+}
+
+test "the last address of each family is listed and looked up like any other" {
+  tops = ["255.255.255.255/32", "ffff:ffff:ffff:ffff:ffff:ffff:ffff:ffff/128"]
+  table = table_of(["{tops[0]} top", "{tops[1]} top"])
+  expect table.node_count() == 128 and table.link_width() == 8
+  expect table.all_blocks().count() == 162
+  expect table.blocks("top").list() == tops.map(net)
+  expect line_for(table.lookup(address("255.255.255.254"))) == "255.255.255.254/32 none"
 }
 
 test "the first blocks come at once, even if there are 2^128 of them" {

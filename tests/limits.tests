@@ -63,6 +63,15 @@ fn count_steps(lower_table: Table, upper_table: Table) -> Int {
   pairs.size
 }
 
+test "an overlay may take a step for each node, and then as many as its limit" {
+  lower = table_of(["0.0.0.0/1 a"])
+  upper = table_of(["1.0.0.0/8 b", "129.0.0.0/8 b"])
+  expect lower.node_count() == 1 and upper.node_count() == 8 and count_steps(lower, upper) == 15
+  expect lower.overlaid_within(upper, 5) fails TooMuchWork(failure)
+    and "{failure}" == "the overlay needs more work than its limit of 5 allows"
+  expect lower.overlaid_within(upper, 6).bytes() == lower.overlaid_with(upper).bytes()
+}
+
 fn expect_exact_limit(lower: Table, upper: Table, eraser: [u8]?, seed: u64) {
   needed = max(count_steps(lower, upper) - lower.node_count() - upper.node_count(), 0)
   unlimited = lower.overlaid_with(upper, eraser)

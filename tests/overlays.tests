@@ -26,6 +26,13 @@ test "the empty record can be the eraser" {
   expect table.bytes() == table_of(["11.0.0.0/8 eu"]).bytes()
 }
 
+test "erasing everything leaves an empty table" {
+  lower = table_of(["10.0.0.0/8 eu", "2001:db8::/32 us"])
+  table = lower.overlaid_with(table_of(["0.0.0.0/0 -", "::/0 -"]), eraser: "-")
+  expect table.bytes().size == 32 and table.bytes() == table_of([]).bytes()
+  expect changes_between(lower, table) == ["10.0.0.0/8 'eu' to none", "2001:db8::/32 'us' to none"]
+}
+
 test "an IPv6 correction leaves IPv4 alone, unless it's in the mapped range" {
   table = table_of(["0.0.0.0/0 a"]).overlaid_with(table_of(["::/0 b"]))
   expect table.all_blocks().map(line_for) == ["0.0.0.0/0 'a'", "::/0 'b'"]
