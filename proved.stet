@@ -2,7 +2,7 @@
 
 import addr { Addr, Net }
 import ./core/builders { is_settled_match }
-import ./core/paths { host_bits, is_plain, widened }
+import ./core/proofs/paths { host_bits, is_plain, widened }
 import ./netlabels { Builder, Change, Conflict, Found, Table, TooLarge, TooMuchWork, WorkLimit }
 
 pub data Route { prefix: Net, record: List<u8> }

@@ -1,11 +1,11 @@
 // Collects prefixes and their records, and turns them into a table.
 
-part compacting, disputes, matching, settling
+part compacting, disputes, proofs/builders, proofs/disputes
 
 import addr { Addr, Net }
 import ./encoding
-import ./paths { covers, family_for, host_bits, path_of, prefix_for, tree_of }
 import ./prefixes { Family, Prefix }
+import ./proofs/paths { covers, family_for, host_bits, path_of, prefix_for, tree_of }
 import ./tables { Table }
 import ./trees { Entry, Link, Node, TooLarge, Tree }
 

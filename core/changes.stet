@@ -3,10 +3,10 @@
 import addr { Addr, Net }
 import ./checks
 import ./pairs { Walk }
-import ./paths { is_plain, widened }
+import ./proofs/descents { leaf_of, record_at, record_of }
+import ./proofs/paths { is_plain, widened }
 import ./sections { Sections }
 import ./trees { Link, Node }
-import ./walks { leaf_of, record_at, record_of }
 
 // All of the block's addresses had the old record and now have the new one. The two differ, and
 // either may be none. Each is a slice of its table's bytes.
@@ -38,7 +38,7 @@ pub fn start(before: Sections, after: Sections) -> Changes {
     pairs.is_skipped(before, after, matches, visitor)
       == (record_of(before, visitor) == record_of(after, visitor))
   } by {
-    walks.reaches_a_leaf(before, visitor)
+    descents.reaches_a_leaf(before, visitor)
     just_equal_leaves_match(
       before,
       after,
@@ -89,7 +89,7 @@ fn match_nodes(before: Sections, after: Sections, edit matches: List<Link?>) {
   var scattered = Map<Node, Link>()
   for i in 0..after.node_count {
     invariant every node, link in scattered {
-      walks.is_node(after, link) and after.node(link) == node
+      descents.is_node(after, link) and after.node(link) == node
     }
 
     link = after.record_count + i + 1
@@ -187,6 +187,6 @@ proof fn just_equal_leaves_match(
   claim (found == other) == (record_at(before, leaf) == record_at(after, other))
 
   if found is some(link) and link != other {
-    walks.records_differ(after, min(link, other), max(link, other))
+    descents.records_differ(after, min(link, other), max(link, other))
   }
 }

@@ -1,11 +1,11 @@
 // Checks what's in a table's sections. Anyone can compute a checksum, so a table that matches its
 // own may still have been forged.
 
-import ./paths
 import ./prefixes { Family, mapped_range }
+import ./proofs/descents
+import ./proofs/paths
 import ./sections { Damaged, Sections }
 import ./trees { Link }
-import ./walks
 
 // Records in strict order are all different. A repeated one could split a uniform block in two.
 pub fn check_records(stored: Sections) fails Damaged {
@@ -71,7 +71,8 @@ pub fn check_mapped_range(stored: Sections) fails Damaged {
 
   var link = stored.root(:v6)
   for depth in 0..mapped_range.length - 1 {
-    invariant link <= stored.last_link() and link == walks.descend(stored, :v6, mapped_range, depth)
+    invariant link <= stored.last_link()
+      and link == descents.descend(stored, :v6, mapped_range, depth)
 
     proof paths.bit_is_right(mapped_range, depth)
     if not stored.is_leaf(link) { link = stored.child(link, mapped_range.bit(depth)) }
@@ -105,14 +106,14 @@ pub spec fn is_merged(stored: Sections) -> Bool {
 
 // Whether this is a node whose halves aren't the same leaf.
 pub spec fn is_split(stored: Sections, node: Int) -> Bool {
-  walks.is_node(stored, node)
+  descents.is_node(stored, node)
     and (stored.child(Link(node), 0) != stored.child(Link(node), 1)
       or stored.child(Link(node), 0) > stored.record_count)
 }
 
 pub spec fn mirrors_mapped_range(stored: Sections) -> Bool {
-  parent = walks.descend(stored, :v6, mapped_range, 95)
-  not walks.is_node(stored, parent) or stored.child(parent, 0) == stored.child(parent, 1)
+  parent = descents.descend(stored, :v6, mapped_range, 95)
+  not descents.is_node(stored, parent) or stored.child(parent, 0) == stored.child(parent, 1)
 }
 
 pub spec fn has_sound_records(stored: Sections) -> Bool {

@@ -3,10 +3,10 @@
 import addr { Addr }
 import ./checks
 import ./pairs { Walk }
-import ./paths { is_plain, widened }
+import ./proofs/descents
+import ./proofs/paths { is_plain, widened }
 import ./sections { Sections }
 import ./tables { Found }
-import ./walks
 
 // The blocks that lookups return, each once, in address order with IPv4 first.
 pub type AllBlocks { walk: Walk }
@@ -21,7 +21,7 @@ pub fn start(stored: Sections) -> AllBlocks {
   from stored
   proved require checks.is_valid(stored)
   claim every visitor: Addr {
-    result.record_of(visitor) == walks.record_of(stored, visitor) and result.is_to_come(visitor)
+    result.record_of(visitor) == descents.record_of(stored, visitor) and result.is_to_come(visitor)
   }
 
   // The table is walked beside itself, and with no matches, nothing is skipped.

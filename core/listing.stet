@@ -1,14 +1,14 @@
 // Lists the fewest blocks that cover a label.
 
-part covering
+part proofs/listing
 
 import addr { Addr, Net }
 import ./checks
-import ./paths { is_in, widened }
 import ./prefixes { Bit, Family, Prefix }
+import ./proofs/descents { descend }
+import ./proofs/paths { is_in, widened }
 import ./sections { Sections }
 import ./trees { Link }
-import ./walks { descend }
 
 // How many of the addresses under a link have the label.
 type Coverage = empty | full | partial
@@ -42,7 +42,7 @@ pub fn start(stored: Sections, has_label: fn([u8]) -> Bool) -> Blocks {
   proved require checks.is_valid(stored)
   claim every visitor: Addr {
     result.has_label(visitor)
-      == (walks.record_at(stored, walks.leaf_of(stored, visitor)) is some(record)
+      == (descents.record_at(stored, descents.leaf_of(stored, visitor)) is some(record)
         and has_label(record))
   }
 
@@ -76,8 +76,8 @@ pub fn start(stored: Sections, has_label: fn([u8]) -> Bool) -> Blocks {
   }
 
   proof roots_hold_everything(stored, coverage)
-  prove every visitor: Addr { walks.leaf_of(stored, visitor) <= stored.record_count } by {
-    walks.reaches_a_leaf(stored, visitor)
+  prove every visitor: Addr { descents.leaf_of(stored, visitor) <= stored.record_count } by {
+    descents.reaches_a_leaf(stored, visitor)
   }
 
   Blocks { stored, coverage, pending: [whole(stored, :v6), whole(stored, :v4)] }
@@ -88,7 +88,7 @@ fn whole(stored: Sections, family: Family) -> Subtree {
 }
 
 fn half(stored: Sections, subtree: Subtree, bit: Bit) -> Subtree {
-  proved require walks.is_node(stored, subtree.link) and subtree.prefix.length < 128
+  proved require descents.is_node(stored, subtree.link) and subtree.prefix.length < 128
 
   Subtree { ..subtree, prefix: subtree.prefix.half(bit), link: stored.child(subtree.link, bit) }
 }

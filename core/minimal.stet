@@ -2,11 +2,11 @@
 
 import addr { Addr }
 import ./checks { has_sound_tree }
-import ./paths
 import ./prefixes { Bit, Family, Prefix }
+import ./proofs/descents { is_node, leads_to }
+import ./proofs/paths
 import ./sections { Damaged, Sections }
 import ./trees { Link, Node }
-import ./walks { is_node, leads_to }
 
 pub fn check(stored: Sections) fails Damaged {
   proved require has_sound_tree(stored)
@@ -161,8 +161,8 @@ proof fn child_is_reached(stored: Sections, node: Link, bit: Bit) {
   prove every place: Place {
     if leads_to(stored, place.family, place.prefix, node) { is_reached(stored, child) }
   } by {
-    walks.node_splits(stored, place.family, place.prefix, node, 0)
-    walks.node_splits(stored, place.family, place.prefix, node, bit)
+    descents.node_splits(stored, place.family, place.prefix, node, 0)
+    descents.node_splits(stored, place.family, place.prefix, node, bit)
   }
 }
 
@@ -199,10 +199,10 @@ pub proof fn some_address_has(stored: Sections, leaf: Link) {
     if leads_to(stored, place.family, place.prefix, leaf) { has_an_address(stored, leaf) }
   } by {
     paths.has_its_first_address(place.family, place.prefix)
-    walks.leaf_is_uniform(stored, place.family, place.prefix, leaf)
+    descents.leaf_is_uniform(stored, place.family, place.prefix, leaf)
   }
 }
 
 pub spec fn has_an_address(stored: Sections, leaf: Link) -> Bool {
-  any visitor: Addr { walks.leaf_of(stored, visitor) == leaf }
+  any visitor: Addr { descents.leaf_of(stored, visitor) == leaf }
 }

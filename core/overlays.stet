@@ -1,16 +1,16 @@
 // Lays one table over another.
 
-part layering
+part proofs/overlays
 
 import addr { Addr }
 import ./builders { Records, record_named }
 import ./checks
-import ./paths { bit_of, path_of, tree_of }
 import ./prefixes { Bit, Family, Prefix }
+import ./proofs/descents { descend, leaf_of, link_below, record_at, record_of }
+import ./proofs/paths { bit_of, path_of, tree_of }
 import ./sections { Sections }
 import ./tables { Table }
 import ./trees { Link, Node, TooLarge, Tree, no_record }
-import ./walks { descend, leaf_of, link_below, record_at, record_of }
 
 // One of the two tables.
 type Layer {

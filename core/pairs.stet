@@ -1,15 +1,15 @@
 // Walks two tables side by side, and finds the widest blocks in which neither's answer varies.
 
-part pairing
+part proofs/pairs
 
 import addr { Addr, Net }
 import ./checks
 import ./listing
-import ./paths { is_in, is_plain, widened }
 import ./prefixes { Bit, Family, Prefix }
+import ./proofs/descents { descend, leaf_of, link_below, record_of }
+import ./proofs/paths { is_in, is_plain, widened }
 import ./sections { Sections }
 import ./trees { Link }
-import ./walks { descend, leaf_of, link_below, record_of }
 
 // A block, and the link that each table has for it.
 type Pair { family: Family, prefix: Prefix, left: Link, right: Link }

@@ -8,11 +8,11 @@ import ./exporting { AllBlocks }
 import ./listing { Blocks }
 import ./minimal
 import ./overlays { TooMuchWork, WorkLimit }
-import ./paths { top_bits_of, widened }
 import ./prefixes { Bit, Family, Prefix }
+import ./proofs/descents { descend }
+import ./proofs/paths { top_bits_of, widened }
 import ./sections { Damaged, Sections }
 import ./trees { Link, Node, TooLarge }
-import ./walks { descend }
 
 // A map from addresses to records, which never changes once it's built.
 pub type Table {
@@ -141,7 +141,7 @@ pub fn Table.lookup(self, visitor: Addr) -> Found {
   }
 
   block = Net.new(address, depth) else never
-  proof walks.block_is_widest(@stored, visitor, depth, block)
+  proof descents.block_is_widest(@stored, visitor, depth, block)
   Found { record: @stored.answer(link), block }
 }
 
@@ -260,7 +260,7 @@ pub fn Table.link_width(self) -> Int {
 // The record that the stored tree gives an address. The claims on building, looking up and listing
 // are all in terms of this.
 pub spec fn Table.record_of(self, visitor: Addr) -> [u8]? {
-  walks.record_at(@stored, walks.leaf_of(@stored, visitor))
+  descents.record_at(@stored, descents.leaf_of(@stored, visitor))
 }
 
 pub proof fn reads_back(table: Table, records: [[u8]], nodes: [Node], roots: Node) {
@@ -272,7 +272,7 @@ pub proof fn reads_back(table: Table, records: [[u8]], nodes: [Node], roots: Nod
   prove every visitor: Addr {
     table.record_of(visitor) == trees.record_in(records, nodes, roots, visitor)
   } by {
-    walks.tree_reads_back(table.stored, records, nodes, roots, visitor)
+    descents.tree_reads_back(table.stored, records, nodes, roots, visitor)
   }
 }
 

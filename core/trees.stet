@@ -1,10 +1,10 @@
 // Folds prefixes into a binary tree in which identical subtrees are one and the same.
 
-part folding
+part proofs/trees
 
 import addr { Addr }
-import ./paths { agree, bit_of, covers, is_trimmed }
 import ./prefixes { Prefix }
+import ./proofs/paths { agree, bit_of, covers, is_trimmed }
 
 // Says what a block of addresses holds. 0 is no record, the numbers from 1 are the records, and
 // those after them are the nodes. A link that isn't a node is a leaf.

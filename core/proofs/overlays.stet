@@ -198,7 +198,7 @@ proof fn flat_tree_is_right(
     path_of(visitor),
     0,
   )
-  walks.reaches_a_leaf(layers.upper.stored, visitor)
+  descents.reaches_a_leaf(layers.upper.stored, visitor)
   upper = leaf_of(layers.upper.stored, visitor)
   prove upper == no_record or checks.is_in_place(layers.upper.stored, upper)
 }

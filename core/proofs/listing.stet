@@ -19,7 +19,7 @@ spec fn sums_up(stored: Sections, coverage: [Coverage], node: Int) -> Bool {
 }
 
 spec fn is_labeled(stored: Sections, coverage: [Coverage], visitor: Addr) -> Bool {
-  coverage.get(walks.leaf_of(stored, visitor)) == :full
+  coverage.get(descents.leaf_of(stored, visitor)) == :full
 }
 
 // Whether the subtree is where its prefix leads, and was only reached because its parent is mixed.
@@ -28,7 +28,7 @@ spec fn is_due(stored: Sections, coverage: [Coverage], subtree: Subtree) -> Bool
 
   Subtree { family, prefix, link } = subtree
   if prefix == prefixes.mapped_range { return family == :v6 }
-  walks.leads_to(stored, family, prefix, link)
+  descents.leads_to(stored, family, prefix, link)
     and (prefix.length == 0
       or coverage.get(descend(stored, family, prefix, prefix.length - 1)) == :partial)
 }
@@ -59,7 +59,7 @@ proof fn mapped_range_holds_nothing(stored: Sections, coverage: [Coverage], subt
 proof fn halves_are_due(stored: Sections, coverage: [Coverage], subtree: Subtree) {
   require checks.is_valid(stored), is_summary(stored, coverage), is_due(stored, coverage, subtree)
   require subtree.prefix != prefixes.mapped_range, coverage.get(subtree.link) == :partial
-  require walks.is_node(stored, subtree.link), subtree.prefix.length < 128
+  require descents.is_node(stored, subtree.link), subtree.prefix.length < 128
   claim is_due(stored, coverage, half(stored, subtree, 0))
     and is_due(stored, coverage, half(stored, subtree, 1))
   claim every visitor: Addr {
@@ -69,8 +69,8 @@ proof fn halves_are_due(stored: Sections, coverage: [Coverage], subtree: Subtree
   }
 
   Subtree { family, prefix, link } = subtree
-  walks.node_splits(stored, family, prefix, link, 0)
-  walks.node_splits(stored, family, prefix, link, 1)
+  descents.node_splits(stored, family, prefix, link, 0)
+  descents.node_splits(stored, family, prefix, link, 1)
   paths.half_adds_a_bit(prefix, 0)
   paths.half_adds_a_bit(prefix, 1)
 }
@@ -106,10 +106,10 @@ proof fn coverage_is_uniform(stored: Sections, coverage: [Coverage], subtree: Su
   Subtree { family, prefix, link } = subtree
   prove every visitor: Addr {
     if holds(subtree, visitor) {
-      coverage.get(walks.leaf_of(stored, visitor)) == coverage.get(link)
+      coverage.get(descents.leaf_of(stored, visitor)) == coverage.get(link)
     }
   } by {
-    walks.same_bits_same_link(stored, family, prefix, paths.path_of(visitor), prefix.length)
+    descents.same_bits_same_link(stored, family, prefix, paths.path_of(visitor), prefix.length)
     coverage_is_inherited(stored, coverage, family, paths.path_of(visitor), prefix.length, 128)
   }
 }
@@ -124,7 +124,7 @@ spec fn unlabeled(
 ) -> Addr {
   decreases 128 - prefix.length
 
-  if not walks.is_node(stored, link) or prefix.length >= 128 {
+  if not descents.is_node(stored, link) or prefix.length >= 128 {
     return paths.first_address(family, prefix)
   }
 
@@ -140,18 +140,18 @@ proof fn has_an_unlabeled_address(
   link: Link,
 ) {
   require checks.is_valid(stored), is_summary(stored, coverage)
-  require walks.leads_to(stored, family, prefix, link), coverage.get(link) != :full
+  require descents.leads_to(stored, family, prefix, link), coverage.get(link) != :full
   claim is_in(unlabeled(stored, coverage, family, prefix, link), family, prefix)
   claim not is_labeled(stored, coverage, unlabeled(stored, coverage, family, prefix, link))
   decreases link
 
   if link <= stored.record_count {
     paths.has_its_first_address(family, prefix)
-    walks.leaf_is_uniform(stored, family, prefix, link)
+    descents.leaf_is_uniform(stored, family, prefix, link)
   } else {
-    walks.node_splits(stored, family, prefix, link, 0)
+    descents.node_splits(stored, family, prefix, link, 0)
     bit = if coverage.get(stored.child(link, 0)) != :full { 0 } else { 1 }
-    walks.node_splits(stored, family, prefix, link, bit)
+    descents.node_splits(stored, family, prefix, link, bit)
     paths.half_adds_a_bit(prefix, bit)
     has_an_unlabeled_address(stored, coverage, family, prefix.half(bit), stored.child(link, bit))
   }
@@ -177,7 +177,7 @@ proof fn block_is_widest(stored: Sections, coverage: [Coverage], subtree: Subtre
   if widened(block) is some(wider) {
     paths.block_around(block.first, prefix.length - 1, wider)
     parent = prefixes.of_net(wider)
-    walks.same_bits_same_link(stored, family, parent, prefix, parent.length)
+    descents.same_bits_same_link(stored, family, parent, prefix, parent.length)
     node = descend(stored, family, parent, parent.length)
     has_an_unlabeled_address(stored, coverage, family, parent, node)
   }

@@ -1,7 +1,7 @@
 // Describes prefixes a bit at a time, for the proofs, and ties that to std's `Net.contains`.
 
 import addr { Addr, Net }
-import ./prefixes { Bit, Family, Prefix, family_of, mapped_range, of_address, of_net }
+import ../prefixes { Bit, Family, Prefix, family_of, mapped_range, of_address, of_net }
 
 pub spec fn bit_of(path: Prefix, depth: Int) -> Bit {
   opaque

@@ -9,8 +9,8 @@ spec fn is_due(left: Sections, right: Sections, pair: Pair) -> Bool {
 
   Pair { family, prefix, .. } = pair
   if prefix == prefixes.mapped_range { return family == :v6 }
-  walks.leads_to(left, family, prefix, pair.left)
-    and walks.leads_to(right, family, prefix, pair.right)
+  descents.leads_to(left, family, prefix, pair.left)
+    and descents.leads_to(right, family, prefix, pair.right)
     and (prefix.length == 0
       or descend(left, family, prefix, prefix.length - 1) > left.record_count
       or descend(right, family, prefix, prefix.length - 1) > right.record_count)
@@ -47,8 +47,8 @@ proof fn due_pair_fits(left: Sections, right: Sections, pair: Pair) {
   claim pair.prefix.length < pair.family.address_bits
     or (left.is_leaf(pair.left) and right.is_leaf(pair.right))
 
-  walks.stays_in_tree(left, pair.family, pair.prefix, pair.prefix.length)
-  walks.stays_in_tree(right, pair.family, pair.prefix, pair.prefix.length)
+  descents.stays_in_tree(left, pair.family, pair.prefix, pair.prefix.length)
+  descents.stays_in_tree(right, pair.family, pair.prefix, pair.prefix.length)
 }
 
 proof fn halves_are_due(left: Sections, right: Sections, pair: Pair) {
@@ -66,12 +66,12 @@ proof fn halves_are_due(left: Sections, right: Sections, pair: Pair) {
   }
 
   Pair { family, prefix, .. } = pair
-  walks.block_splits(left, family, prefix, pair.left, 0)
-  walks.block_splits(left, family, prefix, pair.left, 1)
+  descents.block_splits(left, family, prefix, pair.left, 0)
+  descents.block_splits(left, family, prefix, pair.left, 1)
 
   // The right table splits in the same way.
-  walks.block_splits(right, family, prefix, pair.right, 0)
-  walks.block_splits(right, family, prefix, pair.right, 1)
+  descents.block_splits(right, family, prefix, pair.right, 0)
+  descents.block_splits(right, family, prefix, pair.right, 1)
   paths.half_adds_a_bit(prefix, 0)
   paths.half_adds_a_bit(prefix, 1)
 }
@@ -117,8 +117,8 @@ proof fn match_is_skipped(left: Sections, right: Sections, matches: [Link?], pai
     path = paths.path_of(visitor)
 
     // The address passes through the pair in both tables.
-    walks.same_bits_same_link(left, family, prefix, path, prefix.length)
-    walks.same_bits_same_link(right, family, prefix, path, prefix.length)
+    descents.same_bits_same_link(left, family, prefix, path, prefix.length)
+    descents.same_bits_same_link(right, family, prefix, path, prefix.length)
     match_is_inherited(left, right, matches, family, path, prefix.length, 128)
   }
 }
@@ -132,8 +132,8 @@ proof fn leaves_are_uniform(left: Sections, right: Sections, pair: Pair) {
     }
   }
 
-  walks.leaf_is_uniform(left, pair.family, pair.prefix, pair.left)
-  walks.leaf_is_uniform(right, pair.family, pair.prefix, pair.right)
+  descents.leaf_is_uniform(left, pair.family, pair.prefix, pair.left)
+  descents.leaf_is_uniform(right, pair.family, pair.prefix, pair.right)
 }
 
 proof fn block_is_widest(left: Sections, right: Sections, pair: Pair, block: Net) {
@@ -146,8 +146,8 @@ proof fn block_is_widest(left: Sections, right: Sections, pair: Pair, block: Net
   claim if widened(block) is some(wider) {
     any other: Addr {
       wider.contains(other)
-        and (record_of(left, other) != walks.record_at(left, pair.left)
-          or record_of(right, other) != walks.record_at(right, pair.right))
+        and (record_of(left, other) != descents.record_at(left, pair.left)
+          or record_of(right, other) != descents.record_at(right, pair.right))
     }
   }
 
@@ -163,8 +163,8 @@ proof fn block_is_widest(left: Sections, right: Sections, pair: Pair, block: Net
       right
     }
 
-    walks.same_bits_same_link(splitter, family, prefix, paths.path_of(first), prefix.length)
-    walks.same_bits_same_link(splitter, family, prefix, paths.path_of(first), prefix.length - 1)
-    walks.block_is_widest(splitter, first, prefix.length, block)
+    descents.same_bits_same_link(splitter, family, prefix, paths.path_of(first), prefix.length)
+    descents.same_bits_same_link(splitter, family, prefix, paths.path_of(first), prefix.length - 1)
+    descents.block_is_widest(splitter, first, prefix.length, block)
   }
 }

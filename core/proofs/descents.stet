@@ -1,12 +1,12 @@
 // Says what a stored tree means, for the proofs: which leaf each address reaches.
 
 import addr { Addr }
-import ./checks { ends_within, has_sound_tree, is_in_place }
-import ./encoding
+import ../checks { ends_within, has_sound_tree, is_in_place }
+import ../encoding
+import ../prefixes { Bit, Family, Prefix, mapped_range }
+import ../sections { Sections }
+import ../trees { Link, Node }
 import ./paths { agree, bit_of, first_address, is_block, is_in, path_of, tree_of }
-import ./prefixes { Bit, Family, Prefix, mapped_range }
-import ./sections { Sections }
-import ./trees { Link, Node }
 
 // Where a path is after this many steps down from the root. Once it's at a leaf, it stays there.
 pub spec fn descend(stored: Sections, family: Family, path: Prefix, depth: Int) -> Link {
