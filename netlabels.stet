@@ -10,10 +10,10 @@
 
 pub module
 
+import ./core/all_blocks
 import ./core/builders
 import ./core/changes
-import ./core/exporting
-import ./core/listing
+import ./core/label_blocks
 import ./core/overlays
 import ./core/sections
 import ./core/tables
@@ -22,8 +22,8 @@ import ./core/trees
 pub type Builder = builders.Builder
 pub type Table = tables.Table
 pub type Found = tables.Found
-pub type Blocks = listing.Blocks
-pub type AllBlocks = exporting.AllBlocks
+pub type Blocks = label_blocks.Blocks
+pub type AllBlocks = all_blocks.AllBlocks
 pub type Change = changes.Change
 pub type Changes = changes.Changes
 pub type WorkLimit = overlays.WorkLimit

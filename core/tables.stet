@@ -1,11 +1,11 @@
 // Answers questions about a table, from its bytes.
 
 import addr { Addr, Net }
+import ./all_blocks { AllBlocks }
 import ./changes { Changes }
 import ./checks
 import ./encoding
-import ./exporting { AllBlocks }
-import ./listing { Blocks }
+import ./label_blocks { Blocks }
 import ./minimal
 import ./overlays { TooMuchWork, WorkLimit }
 import ./prefixes { Bit, Family, Prefix }
@@ -166,7 +166,7 @@ pub fn Table.blocks_where(self, has_label: fn([u8]) -> Bool) -> Blocks {
 
   claim every visitor: Addr { result.is_to_come(visitor) == result.has_label(visitor) }
 
-  listing.start(@stored, has_label)
+  label_blocks.start(@stored, has_label)
 }
 
 // Lists all that lookups can find, each once, including the blocks that have no record.
@@ -177,7 +177,7 @@ pub fn Table.all_blocks(self) -> AllBlocks {
     result.record_of(visitor) == @record_of(visitor) and result.is_to_come(visitor)
   }
 
-  exporting.start(@stored)
+  all_blocks.start(@stored)
 }
 
 // Lists the widest blocks whose answers differ in a newer table, with both answers. It first makes

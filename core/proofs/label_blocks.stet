@@ -1,6 +1,6 @@
-// Why a listing's blocks are exact and can't be widened.
+// Why a label's blocks are exact and can't be widened.
 
-part of listing
+part of label_blocks
 
 // Whether each node's coverage follows from its children's, and no leaf's is partial.
 spec fn is_summary(stored: Sections, coverage: [Coverage]) -> Bool {

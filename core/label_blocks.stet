@@ -1,6 +1,6 @@
 // Lists the fewest blocks that cover a label.
 
-part proofs/listing
+part proofs/label_blocks
 
 import addr { Addr, Net }
 import ./checks
