@@ -107,8 +107,8 @@ fn match_nodes(before: Sections, after: Sections, edit matches: List<Link?>) {
   }
 }
 
-fn find_node(stored: Sections, scattered: Map<Node, Link>, lower: Link?, upper: Link?) -> Link? {
-  node: Node = [try lower, try upper]
+fn find_node(stored: Sections, scattered: Map<Node, Link>, first: Link?, second: Link?) -> Link? {
+  node: Node = [try first, try second]
   later_child = max(node[0], node[1])
   if stored.record_count <= later_child < stored.last_link()
       and stored.node(later_child + 1) == node {

@@ -38,18 +38,18 @@ pub fn check_tree(stored: Sections) fails Damaged {
     invariant heights.size == stored.record_count + 1 + i
     invariant every link in 0..heights.size { ends_within(stored, link, heights[link]) }
     invariant every node in Int(stored.record_count) + 1..heights.size {
-      follows_its_children(stored, node) and is_split(stored, node)
+      follows_its_children(stored, node) and is_unmergeable(stored, node)
     }
 
     node = Link(Int(stored.record_count) + 1 + i)
-    lower = stored.child(node, 0)
-    upper = stored.child(node, 1)
-    if lower >= node or upper >= node { fail :bad_tree }
-    if lower == upper and stored.is_leaf(lower) { fail :bad_tree }
-    below = max(heights[lower], heights[upper])
+    first = stored.child(node, 0)
+    second = stored.child(node, 1)
+    if first >= node or second >= node { fail :bad_tree }
+    if first == second and stored.is_leaf(first) { fail :bad_tree }
+    below = max(heights[first], heights[second])
     if below >= Family.v6.address_bits { fail :bad_tree }
-    proof more_steps_will_do(stored, lower, heights[lower], below)
-    proof more_steps_will_do(stored, upper, heights[upper], below)
+    proof more_steps_will_do(stored, first, heights[first], below)
+    proof more_steps_will_do(stored, second, heights[second], below)
     heights.push(below + 1)
   }
 
@@ -101,11 +101,11 @@ pub spec fn follows_last_record(stored: Sections, link: Int) -> Bool {
 }
 
 pub spec fn is_merged(stored: Sections) -> Bool {
-  every node in Int(stored.record_count) + 1..=stored.last_link() { is_split(stored, node) }
+  every node in Int(stored.record_count) + 1..=stored.last_link() { is_unmergeable(stored, node) }
 }
 
 // Whether this is a node whose halves aren't the same leaf.
-pub spec fn is_split(stored: Sections, node: Int) -> Bool {
+pub spec fn is_unmergeable(stored: Sections, node: Int) -> Bool {
   descents.is_node(stored, node)
     and (stored.child(Link(node), 0) != stored.child(Link(node), 1)
       or stored.child(Link(node), 0) > stored.record_count)
@@ -145,12 +145,12 @@ pub spec fn ends_within(stored: Sections, link: Int, steps: Int) -> Bool {
 
   if link < 0 or link > stored.last_link() or steps < 0 { return false }
   if link <= stored.record_count { return true }
-  lower = stored.child(Link(link), 0)
-  upper = stored.child(Link(link), 1)
-  lower < link
-    and upper < link
-    and ends_within(stored, lower, steps - 1)
-    and ends_within(stored, upper, steps - 1)
+  first = stored.child(Link(link), 0)
+  second = stored.child(Link(link), 1)
+  first < link
+    and second < link
+    and ends_within(stored, first, steps - 1)
+    and ends_within(stored, second, steps - 1)
 }
 
 proof fn more_steps_will_do(stored: Sections, link: Int, steps: Int, more: Int) {

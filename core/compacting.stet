@@ -101,7 +101,7 @@ fn renumber(link: Link, leaves: [Link], dropped: Size) -> Link {
 }
 
 pub spec fn leaf_for(tree: Tree, roots: Node, visitor: Addr) -> Link {
-  trees.walk(tree.record_count, tree.nodes, roots[Int(tree_of(visitor))], path_of(visitor), 0)
+  trees.follow(tree.record_count, tree.nodes, roots[Int(tree_of(visitor))], path_of(visitor), 0)
 }
 
 spec fn are_marked(is_used: [Bool], node: Node) -> Bool {
@@ -173,8 +173,8 @@ proof fn renumbering_keeps_records(
     keeps_nodes(tree.nodes, is_used, leaves, dropped, nodes)
 
   claim kept.get(
-    trees.walk(kept.size, nodes, Link(new_link(link, leaves, dropped)), path, depth) - 1
-  ) == record_named(records, trees.walk(records.size, tree.nodes, link, path, depth))
+    trees.follow(kept.size, nodes, Link(new_link(link, leaves, dropped)), path, depth) - 1
+  ) == record_named(records, trees.follow(records.size, tree.nodes, link, path, depth))
 
   decreases 128 - depth
 

@@ -31,7 +31,7 @@ fn settle(edit sorted: [Entry], edit records: Records, rule: fn([[u8]]) -> List<
     invariant every _, link in rulings { 1 <= link <= records.size }
     invariant every ruled, link in rulings {
       paths.is_mapped(:v6, ruled)
-        or (is_split(sorted, ruled)
+        or (is_disputed(sorted, ruled)
           and record_named(records, link) is some(record)
           and is_ruling(sorted, old records, ruled, record, rule))
     }
@@ -53,9 +53,9 @@ fn settle(edit sorted: [Entry], edit records: Records, rule: fn([[u8]]) -> List<
   }
 
   prove every entry in sorted {
-    if is_split(sorted, entry.prefix) { rulings.has(entry.prefix) }
+    if is_disputed(sorted, entry.prefix) { rulings.has(entry.prefix) }
   } by {
-    splits_are_listed(sorted, disputes, entry.prefix)
+    disputes_are_listed(sorted, disputes, entry.prefix)
   }
 
   apply(edit sorted, rulings)

@@ -5,7 +5,7 @@
 //   4 bytes   how many records there are
 //   4 bytes   how many nodes there are
 //   8 bytes   the total size of the records
-//   a run     two links for each node, lower half first, and then the roots for IPv4 and IPv6
+//   a run     two links for each node, in address order, and then the roots for IPv4 and IPv6
 //   a run     the offset of each record from the first, and then the records' total size
 //   the records, in strictly increasing order
 //   8 bytes   the CRC-64 of all that came before, as xz computes it

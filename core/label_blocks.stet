@@ -70,9 +70,9 @@ pub fn start(stored: Sections, has_label: fn([u8]) -> Bool) -> Blocks {
     }
 
     node = Link(coverage.size)
-    lower = coverage[stored.child(node, 0)]
-    upper = coverage[stored.child(node, 1)]
-    coverage.push(if lower == upper { lower } else { :partial })
+    first = coverage[stored.child(node, 0)]
+    second = coverage[stored.child(node, 1)]
+    coverage.push(if first == second { first } else { :partial })
   }
 
   proof roots_hold_everything(stored, coverage)

@@ -28,9 +28,9 @@ fn count_parents(stored: Sections) -> List<u8> {
     invariant counts_parents(stored, parents, i)
     invariant every done in 0..i { least_parents(stored, parents, done) > 0 }
 
-    [lower, upper] = node_at(stored, i)
-    parents[lower] = min(parents[lower], 1) + 1
-    parents[upper] = min(parents[upper], 1) + 1
+    [first, second] = node_at(stored, i)
+    parents[first] = min(parents[first], 1) + 1
+    parents[second] = min(parents[second], 1) + 1
   }
 
   parents
@@ -64,7 +64,7 @@ fn check_no_repeats(stored: Sections, parents: [u8]) fails Damaged {
 
     invariant every b in 0..i {
       every a in 0..b {
-        if are_twins(stored, a, b) { suspects.count_of(sort_key(node_at(stored, b))) > 1 }
+        if are_duplicates(stored, a, b) { suspects.count_of(sort_key(node_at(stored, b))) > 1 }
       }
     }
 
@@ -101,11 +101,11 @@ fn node_at(stored: Sections, index: Size) -> Node {
 
 pub spec fn has_no_repeats(stored: Sections) -> Bool {
   every b in 0..Int(stored.node_count) {
-    every a in 0..b { not are_twins(stored, a, b) }
+    every a in 0..b { not are_duplicates(stored, a, b) }
   }
 }
 
-spec fn are_twins(stored: Sections, a: Int, b: Int) -> Bool {
+spec fn are_duplicates(stored: Sections, a: Int, b: Int) -> Bool {
   0 <= a < b < stored.node_count and node_at(stored, a) == node_at(stored, b)
 }
 
@@ -132,7 +132,7 @@ spec fn counts_parents(stored: Sections, parents: [u8], done: Int) -> Bool {
     })
     and every b in 0..done {
       every a in 0..b {
-        if are_twins(stored, a, b) { least_parents(stored, parents, b) > 1 }
+        if are_duplicates(stored, a, b) { least_parents(stored, parents, b) > 1 }
       }
     }
 }

@@ -177,7 +177,7 @@ fn Layers.leaf(self, stack: Stack) -> Link? {
 }
 
 // Adds the nodes for a block, and returns its link. They're added in the order that a build adds
-// them, lower half first, which gives the same bytes. Each stack is only worked out once, however
+// them, in address order, which gives the same bytes. Each stack is only worked out once, however
 // many blocks share it.
 // allow(deep-input): each call takes a bit of an address, so it's at most 128 deep.
 fn flatten(

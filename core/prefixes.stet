@@ -53,7 +53,7 @@ pub fn Prefix.to_net(self, family: Family) -> Net {
   Net.new(first, @length) else never
 }
 
-// If this prefix is inside ::fffe:0:0/96, returns the same place in its sibling, the mapped range.
+// A prefix inside ::fffe:0:0/96 has a twin, at the same place in its sibling, the mapped range.
 pub fn Prefix.mapped_twin(self) -> Prefix? {
   if @high != 0 or @low >> 32 != 0xfffe or @length < mapped_range.length { return none }
   Prefix { ..self, low: @low | mapped_range.low }
@@ -74,7 +74,7 @@ pub fn Prefix.top_bits(self, count: Int) -> Int {
   Int(@high >> 32) >> (32 - count)
 }
 
-// Returns the lower half of the block for 0, and the upper half for 1.
+// Returns the first half of the block for 0, and the second half for 1.
 pub fn Prefix.half(self, bit: Bit) -> Prefix {
   require @length < 128
 

@@ -7,7 +7,7 @@ test "both families start at the top bit" {
   expect of_net(net("8000::/1")) == Prefix { high: 1 << 63, low: 0, length: 1 }
 }
 
-test "a block splits into its lower and upper halves" {
+test "a block splits into its two halves, in address order" {
   expect of_net(net("10.0.0.0/8")).half(0).to_net(:v4) == net("10.0.0.0/9")
   expect of_net(net("10.0.0.0/8")).half(1).to_net(:v4) == net("10.128.0.0/9")
   expect of_net(net("2001:db8::/63")).half(1).to_net(:v6) == net("2001:db8:0:1::/64")

@@ -12,7 +12,7 @@ pub type Link = u32
 
 pub const no_record: Link = 0
 
-// The links for the lower and upper halves of a block.
+// The links for the two halves of a block, in address order.
 pub type Node = [Link; 2]
 
 pub data Entry { prefix: Prefix, record: Link }
@@ -61,7 +61,7 @@ pub fn Tree.fold(edit self, entries: [Entry]) -> Link fails TooLarge {
   claim if succeeds { result <= @record_count + @nodes.size }
   claim if succeeds {
     every path: Prefix {
-      walk(@record_count, @nodes, result, path, 0) == last_match(entries, no_record, path)
+      follow(@record_count, @nodes, result, path, 0) == last_match(entries, no_record, path)
     }
   }
 
@@ -103,19 +103,27 @@ fn Tree.fold_block(edit self, entries: [Entry], depth: Int, inherited: Link) -> 
   prove splits_at(inside, middle, depth)
   proof halves_are_blocks(inside, middle, depth)
 
-  lower = @fold_block(inside[..middle], depth + 1, record)
-  spec with_lower = @nodes
-  upper = @fold_block(inside[middle..], depth + 1, record)
-  spec with_upper = @nodes
-  link = @join(lower, upper)
+  first = @fold_block(inside[..middle], depth + 1, record)
+  spec with_first = @nodes
+  second = @fold_block(inside[middle..], depth + 1, record)
+  spec with_second = @nodes
+  link = @join(first, second)
 
-  proof stays_folded(@record_count, with_lower, @nodes, lower, inside[..middle], depth + 1, record)
-  proof stays_folded(@record_count, with_upper, @nodes, upper, inside[middle..], depth + 1, record)
+  proof stays_folded(@record_count, with_first, @nodes, first, inside[..middle], depth + 1, record)
+  proof stays_folded(
+    @record_count,
+    with_second,
+    @nodes,
+    second,
+    inside[middle..],
+    depth + 1,
+    record,
+  )
   proof joining_is_folding(
     @record_count,
     @nodes,
     link,
-    [lower, upper],
+    [first, second],
     inside,
     middle,
     depth,
@@ -128,18 +136,18 @@ fn Tree.fold_block(edit self, entries: [Entry], depth: Int, inherited: Link) -> 
 }
 
 // Returns the link for a block with these halves, and adds a node only if there's none like it.
-pub fn Tree.join(edit self, lower: Link, upper: Link) -> Link fails TooLarge {
-  proved require max(lower, upper) <= @record_count + @nodes.size
+pub fn Tree.join(edit self, first: Link, second: Link) -> Link fails TooLarge {
+  proved require max(first, second) <= @record_count + @nodes.size
   claim @record_count == old @record_count and (old @nodes).is_prefix_of(@nodes)
   claim @nodes.size <= old @nodes.size + 1 and (succeeds or @is_full())
-  claim if succeeds { joins(@record_count, @nodes, result, [lower, upper]) }
+  claim if succeeds { joins(@record_count, @nodes, result, [first, second]) }
 
   // Two equal halves that are nodes still need a parent, to use up a bit of the address.
-  if lower == upper and lower <= @record_count { return lower }
+  if first == second and first <= @record_count { return first }
 
-  node: Node = [lower, upper]
+  node: Node = [first, second]
   last = Int(@record_count) + @nodes.size
-  later_child = max(lower, upper)
+  later_child = max(first, second)
   is_scattered = later_child != last
   if is_scattered {
     if @node(Int(later_child) + 1) == node { return later_child + 1 }
@@ -172,15 +180,15 @@ spec fn joins(record_count: Int, nodes: [Node], link: Link, halves: Node) -> Boo
 }
 
 // Where a path ends up, from a link at this depth.
-pub spec fn walk(record_count: Int, nodes: [Node], link: Link, path: Prefix, depth: Int) -> Link {
+pub spec fn follow(record_count: Int, nodes: [Node], link: Link, path: Prefix, depth: Int) -> Link {
   decreases 128 - depth
 
   if depth >= 128 or link <= record_count or link > record_count + nodes.size { return link }
-  walk(record_count, nodes, nodes[link - record_count - 1][bit_of(path, depth)], path, depth + 1)
+  follow(record_count, nodes, nodes[link - record_count - 1][bit_of(path, depth)], path, depth + 1)
 }
 
 // The record that a tree gives an address.
 pub spec fn record_in(records: [[u8]], nodes: [Node], roots: Node, visitor: Addr) -> [u8]? {
   root = roots[Int(paths.tree_of(visitor))]
-  records.get(walk(records.size, nodes, root, paths.path_of(visitor), 0) - 1)
+  records.get(follow(records.size, nodes, root, paths.path_of(visitor), 0) - 1)
 }

@@ -41,8 +41,8 @@ pub fn reordered(table: Table, seed: u64) -> Table {
   // Each node gets a random rank above its children's.
   var rng = random.new(seed), ranks = List.filled(first_node, 0)
   for link in first_node..=stored.last_link() {
-    [lower, upper] = stored.node(Link(link))
-    ranks.push(max(ranks[lower], ranks[upper]) + rng.between(1, 9))
+    [first, second] = stored.node(Link(link))
+    ranks.push(max(ranks[first], ranks[second]) + rng.between(1, 9))
   }
 
   order = List.filled_by(ranks.size, link => Link(link)).sorted_by(link => ranks[link])
@@ -51,8 +51,8 @@ pub fn reordered(table: Table, seed: u64) -> Table {
 
   var nodes = List<Node>()
   for link in order[first_node..] {
-    [lower, upper] = stored.node(link)
-    nodes.push([moved[lower], moved[upper]])
+    [first, second] = stored.node(link)
+    nodes.push([moved[first], moved[second]])
   }
 
   roots: Node = [moved[stored.root(:v4)], moved[stored.root(:v6)]]

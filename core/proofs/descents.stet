@@ -256,7 +256,7 @@ proof fn rest_reads_back(
 ) {
   require encoding.spells(stored.bytes, records, nodes, roots), 0 <= depth <= 128
   claim descend(stored, family, path, 128)
-    == trees.walk(records.size, nodes, descend(stored, family, path, depth), path, depth)
+    == trees.follow(records.size, nodes, descend(stored, family, path, depth), path, depth)
   decreases 128 - depth
 
   if depth < 128 {

@@ -7,7 +7,7 @@ spec fn has_entry(entries: [Entry], prefix: Prefix, link: Link) -> Bool {
 }
 
 // Whether the prefix has entries with different records.
-spec fn is_split(entries: [Entry], prefix: Prefix) -> Bool {
+spec fn is_disputed(entries: [Entry], prefix: Prefix) -> Bool {
   any a in entries {
     any b in entries {
       a.prefix == prefix and b.prefix == prefix and a.record != b.record
@@ -18,7 +18,7 @@ spec fn is_split(entries: [Entry], prefix: Prefix) -> Bool {
 // Whether these are true disputes, and include all those among the first few entries.
 spec fn lists_disputes(entries: [Entry], count: Int, disputes: Disputes) -> Bool {
   (every prefix, links in disputes {
-    is_split(entries, prefix) and every link in links { has_entry(entries, prefix, link) }
+    is_disputed(entries, prefix) and every link in links { has_entry(entries, prefix, link) }
   })
     and every j in 0..min(count, entries.size) {
       every i in 0..j {
@@ -83,7 +83,7 @@ spec fn are_settled(
   settled.size == entries.size and every i, entry in entries {
     settled[i].prefix == entry.prefix
       and (paths.is_mapped(:v6, entry.prefix)
-        or if is_split(entries, entry.prefix) {
+        or if is_disputed(entries, entry.prefix) {
           record_named(more_records, settled[i].record) is some(record)
             and is_ruling(entries, records, entry.prefix, record, rule)
         } else {
@@ -102,10 +102,10 @@ proof fn names_differ(records: Records) {
   }
 }
 
-proof fn splits_are_listed(entries: [Entry], disputes: Disputes, prefix: Prefix) {
+proof fn disputes_are_listed(entries: [Entry], disputes: Disputes, prefix: Prefix) {
   require lists_disputes(entries, entries.size, disputes)
   claim every entry in entries {
-    if entry.prefix == prefix and is_split(entries, prefix) {
+    if entry.prefix == prefix and is_disputed(entries, prefix) {
       disputes.get(prefix) is some(links) and links.has(entry.record)
     }
   }
@@ -126,7 +126,7 @@ proof fn hands_over_all(
   require is_ascending(handed), names_just(more_records, links, handed)
   claim are_records_at(entries, records, prefix, handed)
 
-  splits_are_listed(entries, disputes, prefix)
+  disputes_are_listed(entries, disputes, prefix)
 }
 
 proof fn twin_is_out_of_reach(prefix: Prefix, twin: Prefix) {
@@ -184,16 +184,17 @@ proof fn entry_is_settled(
     and is_settled_as(given, one, record, rule)
 
   entries_are_given(given, records, entries, one)
-  splits_are_disputes(given, records, entries, one)
+  disputes_are_the_same(given, records, entries, one)
   prefix = prefix_for(one.prefix)
-  if is_split(entries, prefix) and record_named(more_records, settled[at].record) is some(record) {
+  if is_disputed(entries, prefix)
+      and record_named(more_records, settled[at].record) is some(record) {
     ruling_is_settled(given, records, entries, one, record, rule)
   }
 }
 
-proof fn splits_are_disputes(given: [Given], records: Records, entries: [Entry], one: Given) {
+proof fn disputes_are_the_same(given: [Given], records: Records, entries: [Entry], one: Given) {
   require is_faithful(given, records, entries, family_for(one.prefix)), given.has(one)
-  claim is_split(entries, prefix_for(one.prefix)) == any other in given { disagree(one, other) }
+  claim is_disputed(entries, prefix_for(one.prefix)) == any other in given { disagree(one, other) }
 
   entries_are_given(given, records, entries, one)
   names_differ(records)

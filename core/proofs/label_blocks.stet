@@ -13,9 +13,9 @@ spec fn is_summary(stored: Sections, coverage: [Coverage]) -> Bool {
 
 spec fn sums_up(stored: Sections, coverage: [Coverage], node: Int) -> Bool {
   if not checks.follows_its_children(stored, node) or node >= coverage.size { return false }
-  lower = coverage[stored.child(Link(node), 0)]
-  upper = coverage[stored.child(Link(node), 1)]
-  coverage[node] == if lower == upper { lower } else { :partial }
+  first = coverage[stored.child(Link(node), 0)]
+  second = coverage[stored.child(Link(node), 1)]
+  coverage[node] == if first == second { first } else { :partial }
 }
 
 spec fn is_labeled(stored: Sections, coverage: [Coverage], visitor: Addr) -> Bool {

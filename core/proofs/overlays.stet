@@ -152,7 +152,7 @@ proof fn stays_flat_on_path(
     layers,
     record_count,
     nodes,
-    trees.walk(record_count, nodes, link, path, depth),
+    trees.follow(record_count, nodes, link, path, depth),
     stack_at(layers, family, path, 128),
   )
   decreases 128 - depth

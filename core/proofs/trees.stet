@@ -51,7 +51,7 @@ spec fn is_folded(
 
   every path: Prefix {
     if is_on_the_way(entries, path, depth) {
-      walk(record_count, nodes, link, path, depth) == last_match(entries, inherited, path)
+      follow(record_count, nodes, link, path, depth) == last_match(entries, inherited, path)
     }
   }
 }
@@ -84,7 +84,7 @@ pub proof fn wider_comes_first(a: Prefix, b: Prefix) {
   prove a.high & ip_mask(b.length) <= a.high and a.low & ip_mask(Int(b.length) - 64) <= a.low
 }
 
-proof fn lower_half_comes_first(a: Prefix, b: Prefix, depth: Int) {
+proof fn halves_are_in_order(a: Prefix, b: Prefix, depth: Int) {
   require 0 <= depth < 128, may_precede(a, b), agree(a, b, depth)
   claim a.bit(depth) <= b.bit(depth)
 
@@ -116,7 +116,7 @@ proof fn rest_is_partitioned(entries: [Entry], count: Int, depth: Int) {
   prove every j in count..entries.size {
     every i in count..j { entries[i].prefix.bit(depth) <= entries[j].prefix.bit(depth) }
   } by {
-    lower_half_comes_first(entries[i].prefix, entries[j].prefix, depth)
+    halves_are_in_order(entries[i].prefix, entries[j].prefix, depth)
   }
 }
 
@@ -186,7 +186,7 @@ proof fn joining_is_folding(
 
   prove every path: Prefix {
     if is_on_the_way(entries, path, depth) {
-      walk(record_count, nodes, link, path, depth) == last_match(entries, record, path)
+      follow(record_count, nodes, link, path, depth) == last_match(entries, record, path)
     }
   } by {
     only_one_half_matches(entries, middle, depth, record, path)
@@ -204,7 +204,8 @@ pub proof fn later_nodes_dont_matter(
   require children_come_first(record_count, nodes),
     nodes.is_prefix_of(more),
     link <= record_count + nodes.size
-  claim walk(record_count, more, link, path, depth) == walk(record_count, nodes, link, path, depth)
+  claim follow(record_count, more, link, path, depth)
+    == follow(record_count, nodes, link, path, depth)
   decreases 128 - depth
 
   if depth < 128 and link > record_count {
@@ -235,7 +236,7 @@ proof fn stays_folded(
   claim is_folded(record_count, more, link, entries, depth, inherited)
 
   prove every path: Prefix {
-    walk(record_count, more, link, path, depth) == walk(record_count, nodes, link, path, depth)
+    follow(record_count, more, link, path, depth) == follow(record_count, nodes, link, path, depth)
   } by {
     later_nodes_dont_matter(record_count, nodes, more, link, path, depth)
   }
