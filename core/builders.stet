@@ -1,30 +1,27 @@
 // Collects prefixes and their records, and turns them into a table.
 
-part compacting, disputes, proofs/builders, proofs/disputes
+part disputes, proofs/builders, proofs/disputes
 
 import addr { Addr, Net }
-import ./encoding
+import ./compaction { leaf_for }
 import ./prefixes { Family, Prefix }
 import ./proofs/paths { covers, family_for, host_bits, path_of, prefix_for, tree_of }
+import ./record_store { Records, keeps_names, record_named }
 import ./tables { Table }
-import ./trees { Entry, Link, Node, TooLarge, Tree }
+import ./trees { Entry, Link, TooLarge, Tree }
 
 // Collects prefixes in any order. The table's bytes depend only on which record each address has.
 pub type Builder {
-  // The entries for each Family. A record's link is one more than its position in `records`.
-  entries: [List<Entry>; 2],
-
+  entries: [List<Entry>; 2],  // For each Family.
   records: Records,
 
   // All that has been added, for the claims to refer to.
   pub readonly given: ProofOnly<List<Given>>,
 }
-  claim are_foldable(@entries[0], @records.size) and are_foldable(@entries[1], @records.size)
+  claim are_foldable(@entries[0], @records.size()) and are_foldable(@entries[1], @records.size())
   claim is_faithful(@given, @records, @entries[0], :v4)
   claim is_faithful(@given, @records, @entries[1], :v6)
-  claim @records.size <= @given.size and @entries[0].size + @entries[1].size <= 2 * @given.size
-
-pub type Records = Map<List<u8>, ()>
+  claim @records.size() <= @given.size and @entries[0].size + @entries[1].size <= 2 * @given.size
 
 pub spec data Given { prefix: Net, record: List<u8> }
 
@@ -38,7 +35,7 @@ Conflict is Shown {
 pub fn Builder.new() -> Builder {
   claim result.given == []
 
-  Builder { entries: [[], []], records: Map(), given: proof_only([]) }
+  Builder { entries: [[], []], records: Records.new(), given: proof_only([]) }
 }
 
 // Gives a record to each address of the prefix that no longer prefix contains. A record is any
@@ -51,13 +48,12 @@ pub fn Builder.add(edit self, prefix: Net, record: [u8]) fails TooLarge {
   // The proofs rely on this. std makes no other networks, but its type doesn't say so.
   if Net.new(prefix.first, prefix.prefix_length) != prefix { panic("a malformed network") }
 
-  position = find_or_add(edit @records, record)
+  link = @records.link_for(record)
 
   // A new record doesn't change what either family's entries mean.
   proof stays_faithful(@given, old @records, @records, @entries[0], :v4)
   proof stays_faithful(@given, old @records, @records, @entries[1], :v6)
 
-  link = Link.of(position + 1) else fail TooLarge {}
   net = prefixes.unmapped(prefix)
   path = prefixes.of_net(net)
   proof paths.unmapping_is_right(prefix, net)
@@ -75,13 +71,6 @@ pub fn Builder.add(edit self, prefix: Net, record: [u8]) fails TooLarge {
   proof adding_is_faithful(@given, added, @records, (old @entries)[0], @entries[0], link, :v4)
   proof adding_is_faithful(@given, added, @records, (old @entries)[1], @entries[1], link, :v6)
   @given = proof_only(@given + [added])
-}
-
-pub fn find_or_add(edit records: Records, record: [u8]) -> Int {
-  claim 0 <= result < records.size and record_named(records, result + 1) == record
-  claim old records.size <= records.size and keeps_names(old records, records)
-
-  records.position_or_insert(record, ())
 }
 
 // Fails if a prefix has two different records, since choosing one would make the order matter.
@@ -109,7 +98,7 @@ pub fn Builder.build(take self) -> Table fails Conflict | TooLarge {
   prove every visitor: Addr {
     is_longest_match(@given, visitor, record_named(@records, last_match_for(@entries, visitor)))
   } by {
-    last_match_is_best(@entries[Int(tree_of(visitor))], @records.size, path_of(visitor))
+    last_match_is_best(@entries[Int(tree_of(visitor))], @records.size(), path_of(visitor))
     best_is_longest_match(
       @given,
       @records,
@@ -161,10 +150,10 @@ pub fn Builder.build_with(take self, rule: fn([[u8]]) -> List<u8>) -> Table fail
 
 // Makes the table for sorted entries in which no prefix has two different records.
 fn fold_families(records: Records, take entries: [List<Entry>; 2]) -> Table fails TooLarge {
-  proved require are_foldable(entries[0], records.size) and trees.is_in_order(entries[0])
-  proved require are_foldable(entries[1], records.size) and trees.is_in_order(entries[1])
+  proved require are_foldable(entries[0], records.size()) and trees.is_in_order(entries[0])
+  proved require are_foldable(entries[1], records.size()) and trees.is_in_order(entries[1])
   claim if fails {
-    records.size + 128 * (old entries[0].size + old entries[1].size) >= (1 << 32) - 1
+    records.size() + 128 * (old entries[0].size + old entries[1].size) >= (1 << 32) - 1
   }
 
   claim if succeeds {
@@ -173,7 +162,7 @@ fn fold_families(records: Records, take entries: [List<Entry>; 2]) -> Table fail
     }
   }
 
-  var tree = Tree.new(u32.of(records.size) else fail TooLarge {})
+  var tree = Tree.new(u32.of(records.size()) else fail TooLarge {})
   v4 = tree.fold(entries[0])
   spec v4_nodes = tree.nodes
   v6 = tree.fold(entries[1])
@@ -185,7 +174,7 @@ fn fold_families(records: Records, take entries: [List<Entry>; 2]) -> Table fail
   }
 
   entries = [[], []]  // This frees their memory before the table takes its own.
-  compact(records, tree, [v4, v6])
+  compaction.compact(records, tree, [v4, v6])
 }
 
 fn refuse_conflicts(sorted: [Entry], family: Family) fails Conflict {

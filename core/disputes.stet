@@ -8,12 +8,12 @@ type Disputes = Map<Prefix, Set<Link>>
 // Gives all the entries of each disputed prefix the record that the rule returns for it.
 fn settle(edit sorted: [Entry], edit records: Records, rule: fn([[u8]]) -> List<u8>)
     fails TooLarge {
-  proved require trees.is_in_order(sorted) and are_foldable(sorted, records.size)
+  proved require trees.is_in_order(sorted) and are_foldable(sorted, records.size())
   claim keeps_names(old records, records)
-  claim old records.size <= records.size <= old records.size + sorted.size
-  claim succeeds or records.size >= 1 << 32
+  claim (old records).size() <= records.size() <= (old records).size() + sorted.size
+  claim succeeds or records.size() >= 1 << 32
   claim if succeeds {
-    trees.is_in_order(sorted) and are_foldable(sorted, records.size)
+    trees.is_in_order(sorted) and are_foldable(sorted, records.size())
   }
 
   claim if succeeds { are_settled(old sorted, old records, sorted, records, rule) }
@@ -26,9 +26,11 @@ fn settle(edit sorted: [Entry], edit records: Records, rule: fn([[u8]]) -> List<
   for prefix, links in disputes {
     invariant keeps_names(old records, records)
     invariant entries_conflict(sorted) or (identical(records, old records) and rulings.is_empty())
-    invariant old records.size <= records.size <= old records.size + disputes.size - _rest.size()
+    invariant (old records).size()
+      <= records.size()
+      <= (old records).size() + disputes.size - _rest.size()
     invariant every done, _ in disputes { _rest.has(done) or rulings.has(done) }
-    invariant every _, link in rulings { 1 <= link <= records.size }
+    invariant every _, link in rulings { 1 <= link <= records.size() }
     invariant every ruled, link in rulings {
       paths.is_mapped(:v6, ruled)
         or (is_disputed(sorted, ruled)
@@ -44,7 +46,7 @@ fn settle(edit sorted: [Entry], edit records: Records, rule: fn([[u8]]) -> List<
     proof hands_over_all(sorted, old records, records, disputes, prefix, links, handed)
     record = rule(handed)
     prove is_ruling(sorted, old records, prefix, record, rule)
-    link = Link.of(find_or_add(edit records, record) + 1) else fail TooLarge {}
+    link = records.link_for(record)
     rulings[prefix] = link
     if prefix.mapped_twin() is some(twin) {
       proof twin_is_out_of_reach(prefix, twin)
@@ -94,7 +96,7 @@ fn find_disputes(sorted: [Entry]) -> Disputes {
 // Links are numbered as records are added, so their order mustn't reach the rule.
 fn sorted_records(records: Records, links: Set<Link>) -> List<[u8]> {
   from records
-  proved require every link in links { 1 <= link <= records.size }
+  proved require every link in links { 1 <= link <= records.size() }
   claim is_ascending(result) and names_just(records, links, result)
 
   var named = List<[u8]>()
@@ -113,9 +115,8 @@ fn sorted_records(records: Records, links: Set<Link>) -> List<[u8]> {
       every i in 0..j { named[i] != named[j] }
     }
 
-    proof names_differ(records)
-    prove record_named(records, link) == records.key_at(link - 1)[..]
-    named.push(records.key_at(link - 1))
+    proof record_store.names_differ(records)
+    named.push(records.record(link))
   }
 
   named.sort()

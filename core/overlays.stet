@@ -3,11 +3,12 @@
 part proofs/overlays
 
 import addr { Addr }
-import ./builders { Records, record_named }
 import ./checks
+import ./compaction { leaf_for }
 import ./prefixes { Bit, Family, Prefix }
 import ./proofs/descents { descend, leaf_of, link_below, record_at, record_of }
 import ./proofs/paths { bit_of, path_of, tree_of }
+import ./record_store { Records, keeps_names, record_named }
 import ./sections { Sections }
 import ./tables { Table }
 import ./trees { Link, Node, TooLarge, Tree, no_record }
@@ -70,14 +71,14 @@ pub fn overlay(lower: Sections, upper: Sections, eraser: [u8]?, limit: WorkLimit
     }
   }
 
-  var records: Records = Map()
+  var records = Records.new()
   lower_layer = add_layer(edit records, lower, eraser: none)
   spec lower_records = records
   upper_layer = add_layer(edit records, upper, eraser)
   proof stays_named(lower_records, records, lower_layer, none)
   layers = Layers { lower: lower_layer, upper: upper_layer, is_solid: find_solid(upper) }
 
-  var tree = Tree.new(u32.of(records.size) else fail TooLarge {}), done = Map<Stack, Link>()
+  var tree = Tree.new(u32.of(records.size()) else fail TooLarge {}), done = Map<Stack, Link>()
   var work = Work { limit, extra_steps: -(Int(lower.node_count) + upper.node_count) }
   v4 = flatten(layers, edit tree, edit done, edit work, layers.whole(:v4))
   spec v4_nodes = tree.nodes
@@ -85,19 +86,19 @@ pub fn overlay(lower: Sections, upper: Sections, eraser: [u8]?, limit: WorkLimit
 
   proof stays_flat(layers, tree.record_count, v4_nodes, tree.nodes, v4, layers.whole(:v4))
   prove every visitor: Addr {
-    record_named(records, builders.leaf_for(tree, [v4, v6], visitor))
+    record_named(records, leaf_for(tree, [v4, v6], visitor))
       == answer(record_of(lower, visitor), record_of(upper, visitor), eraser)
   } by {
     flat_tree_is_right(layers, records, eraser, tree, [v4, v6], visitor)
   }
 
-  builders.compact(records, tree, [v4, v6])
+  compaction.compact(records, tree, [v4, v6])
 }
 
 fn add_layer(edit records: Records, stored: Sections, eraser: [u8]?) -> Layer fails TooLarge {
   from stored
   proved require checks.is_valid(stored)
-  claim old records.size <= records.size and builders.keeps_names(old records, records)
+  claim (old records).size() <= records.size() and keeps_names(old records, records)
   claim if succeeds {
     identical(result.stored, stored) and are_named(records, stored, result.leaves, eraser)
   }
@@ -107,12 +108,7 @@ fn add_layer(edit records: Records, stored: Sections, eraser: [u8]?) -> Layer fa
     invariant leaves.size == i + 1 and are_named(records, stored, leaves, eraser)
 
     record = stored.record(i + 1)
-    if record == eraser {
-      leaves.push(no_record)
-    } else {
-      position = builders.find_or_add(edit records, record)
-      leaves.push(Link.of(position + 1) else fail TooLarge {})
-    }
+    leaves.push(if record == eraser { no_record } else { records.link_for(record) })
   }
 
   Layer { stored, leaves, path_counts: count_paths(stored) }

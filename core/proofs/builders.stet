@@ -33,18 +33,6 @@ spec fn twin_for(net: Net) -> Prefix? {
   prefix_for(net).mapped_twin()
 }
 
-pub spec fn record_named(records: Records, link: Int) -> [u8]? {
-  opaque
-
-  if 1 <= link <= records.size { records.entry_list()[link - 1].key } else { none }
-}
-
-pub spec fn keeps_names(before: Records, after: Records) -> Bool {
-  every link: Link {
-    record_named(before, link) is none or record_named(after, link) == record_named(before, link)
-  }
-}
-
 proof fn stays_faithful(
   given: [Given],
   before: Records,

@@ -92,16 +92,6 @@ spec fn are_settled(
   }
 }
 
-proof fn names_differ(records: Records) {
-  claim every a: Link {
-    every b: Link {
-      record_named(records, a) is none
-        or record_named(records, a) != record_named(records, b)
-        or a == b
-    }
-  }
-}
-
 proof fn disputes_are_listed(entries: [Entry], disputes: Disputes, prefix: Prefix) {
   require lists_disputes(entries, entries.size, disputes)
   claim every entry in entries {
@@ -120,7 +110,7 @@ proof fn hands_over_all(
   links: Set<Link>,
   handed: [[u8]],
 ) {
-  require are_foldable(entries, records.size), keeps_names(records, more_records)
+  require are_foldable(entries, records.size()), keeps_names(records, more_records)
   require lists_disputes(entries, entries.size, disputes),
     identical(disputes.get(prefix), some(links))
   require is_ascending(handed), names_just(more_records, links, handed)
@@ -197,7 +187,7 @@ proof fn disputes_are_the_same(given: [Given], records: Records, entries: [Entry
   claim is_disputed(entries, prefix_for(one.prefix)) == any other in given { disagree(one, other) }
 
   entries_are_given(given, records, entries, one)
-  names_differ(records)
+  record_store.names_differ(records)
 }
 
 proof fn ruling_is_settled(
@@ -234,14 +224,14 @@ proof fn last_match_is_settled(
   spec leaf = trees.last_match(settled, trees.no_record, path_of(visitor))
 
   require is_faithful(given, records, entries, tree_of(visitor)), keeps_names(records, more_records)
-  require trees.is_in_order(settled), are_foldable(settled, more_records.size)
+  require trees.is_in_order(settled), are_foldable(settled, more_records.size())
   require are_settled(entries, records, settled, more_records, rule)
 
-  claim leaf <= more_records.size
+  claim leaf <= more_records.size()
   claim is_settled_match(given, visitor, record_named(more_records, leaf), rule)
 
   path = path_of(visitor)
-  last_match_is_best(settled, more_records.size, path)
+  last_match_is_best(settled, more_records.size(), path)
   covering_is_containing(given, visitor)
   prove every each in given {
     if each.prefix.contains(visitor) {

@@ -15,7 +15,7 @@ spec fn Layers.leaves_fit(self, record_count: Int) -> Bool {
 spec fn are_named(records: Records, stored: Sections, leaves: [Link], eraser: [u8]?) -> Bool {
   leaves.size <= stored.record_count + 1 and every i, leaf in leaves {
     record = record_at(stored, Link(i))
-    leaf <= records.size
+    leaf <= records.size()
       and if record is none or record == eraser {
         leaf == no_record
       } else {
@@ -70,7 +70,7 @@ spec fn are_flat(layers: Layers, record_count: Int, nodes: [Node], done: Map<Sta
 
 proof fn stays_named(before: Records, after: Records, layer: Layer, eraser: [u8]?) {
   require are_named(before, layer.stored, layer.leaves, eraser)
-  require before.size <= after.size, builders.keeps_names(before, after)
+  require before.size() <= after.size(), keeps_names(before, after)
   claim are_named(after, layer.stored, layer.leaves, eraser)
 }
 
@@ -182,7 +182,7 @@ proof fn flat_tree_is_right(
     roots[Int(tree_of(visitor))],
     layers.whole(tree_of(visitor)),
   )
-  claim record_named(records, builders.leaf_for(tree, roots, visitor)) == answer(
+  claim record_named(records, leaf_for(tree, roots, visitor)) == answer(
     record_of(layers.lower.stored, visitor),
     record_of(layers.upper.stored, visitor),
     eraser,
