@@ -2,6 +2,7 @@
 
 import addr { Addr, Net }
 import ./checks
+import ./node_index { NodeIndex }
 import ./pairs { Walk }
 import ./proofs/descents { leaf_of, record_at, record_of }
 import ./proofs/paths { is_plain, widened }
@@ -85,16 +86,14 @@ fn match_nodes(before: Sections, after: Sections, edit matches: List<Link?>) {
   proved require pairs.are_closed(before, after, matches)
   claim (old matches).is_prefix_of(matches) and pairs.are_closed(before, after, matches)
 
-  // As in a Tree, most nodes come straight after their later child, and need no hashing.
-  var scattered = Map<Node, Link>()
+  var index = NodeIndex.new()
   for i in 0..after.node_count {
-    invariant every node, link in scattered {
+    invariant every node, link in index.scattered {
       descents.is_node(after, link) and after.node(link) == node
     }
 
     link = after.record_count + i + 1
-    node = after.node(link)
-    if max(node[0], node[1]) != link - 1 { scattered[node] = link }
+    index.add(after.node(link), link)
   }
 
   // Children come before their parents, so one pass is enough.
@@ -103,19 +102,14 @@ fn match_nodes(before: Sections, after: Sections, edit matches: List<Link?>) {
     invariant matches.size == before.record_count + 1 + i and (old matches).is_prefix_of(matches)
 
     node = before.node(before.record_count + i + 1)
-    matches.push(find_node(after, scattered, matches[node[0]], matches[node[1]]))
+    matches.push(find_node(after, index, matches[node[0]], matches[node[1]]))
   }
 }
 
-fn find_node(stored: Sections, scattered: Map<Node, Link>, first: Link?, second: Link?) -> Link? {
-  node: Node = [try first, try second]
-  later_child = max(node[0], node[1])
-  if stored.record_count <= later_child < stored.last_link()
-      and stored.node(later_child + 1) == node {
-    return later_child + 1
-  }
-
-  scattered.get(node)
+inline fn find_node(stored: Sections, index: NodeIndex, first: Link?, second: Link?) -> Link? {
+  index.find([try first, try second], stored.last_link(), link => {
+    if stored.is_leaf(link) { none } else { stored.node(link) }
+  })
 }
 
 pub Changes is Iterator {

@@ -3,6 +3,7 @@
 part proofs/trees
 
 import addr { Addr }
+import ./node_index { NodeIndex }
 import ./prefixes { Prefix }
 import ./proofs/paths { agree, bit_of, covers, is_trimmed }
 
@@ -32,14 +33,14 @@ pub type Tree {
   // A node always comes after its children.
   pub readonly nodes: List<Node>,
 
-  // Most nodes come straight after their later child, and are found there without hashing. This has
-  // the links of the others.
-  scattered: Map<Node, Link>,
+  index: NodeIndex,
 }
   claim Int(@record_count) + @nodes.size < 1 << 32 and children_come_first(@record_count, @nodes)
-  claim every node, link in @scattered { @nodes.get(Int(link) - @record_count - 1) == node }
+  claim every node, link in @index.scattered { @nodes.get(Int(link) - @record_count - 1) == node }
 
-pub fn Tree.new(record_count: u32) -> Tree { Tree { record_count, nodes: [], scattered: Map() } }
+pub fn Tree.new(record_count: u32) -> Tree {
+  Tree { record_count, nodes: [], index: NodeIndex.new() }
+}
 
 // Puts entries in the order that `fold` needs: by first address, and wider blocks first.
 pub fn sort(edit entries: [Entry]) {
@@ -147,16 +148,11 @@ pub fn Tree.join(edit self, first: Link, second: Link) -> Link fails TooLarge {
 
   node: Node = [first, second]
   last = Int(@record_count) + @nodes.size
-  later_child = max(first, second)
-  is_scattered = later_child != last
-  if is_scattered {
-    if @node(Int(later_child) + 1) == node { return later_child + 1 }
-    if @scattered.get(node) is some(link) { return link }
-  }
+  if @index.find(node, last, link => @node(link)) is some(link) { return link }
 
   link = Link.of(last + 1) else fail TooLarge {}
   @nodes.push(node)
-  if is_scattered { @scattered[node] = link }
+  @index.add(node, link)
   link
 }
 
