@@ -8,32 +8,18 @@ import ./encoding
 import ./label_blocks { Blocks }
 import ./minimal
 import ./overlays { TooMuchWork, WorkLimit }
-import ./prefixes { Bit, Family, Prefix }
-import ./proofs/descents { descend }
-import ./proofs/paths { top_bits_of, widened }
+import ./prefixes { family_of, of_address }
+import ./proofs/descents
+import ./proofs/paths { widened }
 import ./sections { Damaged, Sections }
+import ./shortcuts { Shortcuts }
 import ./trees { Link, Node, TooLarge }
 
 // A map from addresses to records, which never changes once it's built.
-pub type Table {
-  stored: Sections,
-
-  // Where each value of an address's first few bits leads, for each Family. Each step down the tree
-  // waits for the one before, so skipping the top levels saves much of a lookup's time.
-  shortcuts: [List<Shortcut>; 2],
-
-  shortcut_bits: ShortcutBits,
-}
+pub type Table { stored: Sections, shortcuts: Shortcuts }
   claim checks.is_valid(@stored)
   claim minimal.is_all_used(@stored) and minimal.has_no_repeats(@stored)
-  claim are_sound(@stored, :v4, @shortcut_bits, @shortcuts[0])
-  claim are_sound(@stored, :v6, @shortcut_bits, @shortcuts[1])
-  claim are_right(@stored, :v4, @shortcut_bits, @shortcuts[0])
-  claim are_right(@stored, :v6, @shortcut_bits, @shortcuts[1])
-
-// The depth is less than `shortcut_bits` if the path reached a leaf first.
-type Shortcut { link: Link, depth: u8 }
-type ShortcutBits = Int where 0 <= it <= 26
+  claim @shortcuts.suit(@stored)
 
 // What a lookup finds. The record is a slice of the table's bytes, or none if no prefix contains
 // the address. The block is the widest around the address in which every address gets that same
@@ -54,54 +40,7 @@ pub fn Table.open(take bytes: List<u8>) -> Table fails Damaged {
   minimal.check(stored)
   checks.check_mapped_range(stored)
 
-  // This many shortcuts take at most half a byte for each node.
-  bits = max(u64(stored.node_count).bit_width() - 6, 0)
-  with_shortcuts(stored, bits)
-}
-
-fn with_shortcuts(take stored: Sections, bits: ShortcutBits) -> Table {
-  proved require checks.is_valid(stored)
-  proved require minimal.is_all_used(stored) and minimal.has_no_repeats(stored)
-
-  shortcuts = [find_shortcuts(stored, :v4, bits), find_shortcuts(stored, :v6, bits)]
-  Table { stored, shortcuts, shortcut_bits: bits }
-}
-
-fn find_shortcuts(stored: Sections, family: Family, bits: ShortcutBits) -> List<Shortcut> {
-  proved require checks.has_sound_tree(stored)
-  claim are_sound(stored, family, bits, result) and are_right(stored, family, bits, result)
-
-  var level: List<Shortcut> = [Shortcut { link: stored.root(family), depth: 0 }]
-  for depth in 0..bits {
-    invariant are_sound(stored, family, depth, level)
-    invariant are_right(stored, family, depth, level)
-
-    var next = List<Shortcut>()
-    next.reserve(2 * level.size)
-    for i, shortcut in level {
-      invariant next.size == 2 * i
-      invariant every found in next { is_sound(stored, family, depth + 1, found) }
-      invariant every at, found in next { is_right(stored, family, depth + 1, at, found) }
-
-      // Each half's shortcut is on all the paths into that half.
-      proof step_is_right(stored, family, depth, i, shortcut, 0)
-      proof step_is_right(stored, family, depth, i, shortcut, 1)
-
-      next.push(step(stored, shortcut, 0))
-      next.push(step(stored, shortcut, 1))
-    }
-
-    level = next
-  }
-
-  level
-}
-
-fn step(stored: Sections, shortcut: Shortcut, bit: Bit) -> Shortcut {
-  proved require shortcut.link <= stored.last_link() and shortcut.depth < 32
-
-  if stored.is_leaf(shortcut.link) { return shortcut }
-  Shortcut { link: stored.child(shortcut.link, bit), depth: shortcut.depth + 1 }
+  Table { shortcuts: Shortcuts.new(stored, shortcuts.bits_for(stored.node_count)), stored }
 }
 
 // Finds the record of the longest prefix that contains the address. ::ffff:192.0.2.1 counts as
@@ -123,26 +62,10 @@ pub fn Table.lookup(self, visitor: Addr) -> Found {
   }
 
   address = visitor.unmapped()
-  path = prefixes.of_address(address)
-  start = @shortcuts[Int(prefixes.family_of(address))][path.top_bits(@shortcut_bits)]
-  spec family = prefixes.family_of(address)
-  proof paths.top_bits_are_right(path, @shortcut_bits)
-  var link = start.link, depth = Int(start.depth)
-  if not @stored.is_leaf(link) { @stored.prefetch_below(link) }
-  while not @stored.is_leaf(link) {
-    invariant depth >= 0
-      and checks.ends_within(@stored, link, prefixes.family_of(address).address_bits - depth)
-    invariant is_on_path(@stored, family, path, link, depth)
-    decreases 128 - depth
-
-    proof paths.bit_is_right(path, depth)
-    link = @stored.child(link, path.bit(depth))
-    depth += 1
-  }
-
+  (leaf, depth) = @shortcuts.find_leaf(@stored, family_of(address), of_address(address))
   block = Net.new(address, depth) else never
   proof descents.block_is_widest(@stored, visitor, depth, block)
-  Found { record: @stored.answer(link), block }
+  Found { record: @stored.answer(leaf), block }
 }
 
 // Lists the fewest blocks that cover just the addresses that have this record. It first makes one
@@ -274,51 +197,4 @@ pub proof fn reads_back(table: Table, records: [[u8]], nodes: [Node], roots: Nod
   } by {
     descents.tree_reads_back(table.stored, records, nodes, roots, visitor)
   }
-}
-
-// Whether the path comes to the link at this depth, and met no leaf before it.
-spec fn is_on_path(stored: Sections, family: Family, path: Prefix, link: Link, depth: Int) -> Bool {
-  link == descend(stored, family, path, depth)
-    and (depth == 0 or descend(stored, family, path, depth - 1) > stored.record_count)
-}
-
-spec fn are_right(stored: Sections, family: Family, bits: Int, shortcuts: [Shortcut]) -> Bool {
-  every at, shortcut in shortcuts { is_right(stored, family, bits, at, shortcut) }
-}
-
-// Whether the shortcut is on each path whose top bits are `at`.
-spec fn is_right(stored: Sections, family: Family, bits: Int, at: Int, shortcut: Shortcut) -> Bool {
-  opaque
-
-  (shortcut.depth == bits or shortcut.link <= stored.record_count) and every path: Prefix {
-    if top_bits_of(path, bits) == at {
-      is_on_path(stored, family, path, shortcut.link, shortcut.depth)
-    }
-  }
-}
-
-proof fn step_is_right(
-  stored: Sections,
-  family: Family,
-  bits: Int,
-  at: Int,
-  shortcut: Shortcut,
-  bit: Bit,
-) {
-  require 0 <= bits < 32, shortcut.depth <= bits, shortcut.link <= stored.last_link()
-  require is_right(stored, family, bits, at, shortcut)
-  claim is_right(stored, family, bits + 1, 2 * at + bit, step(stored, shortcut, bit))
-}
-
-// Whether there's a sound shortcut for each value of the bits.
-spec fn are_sound(stored: Sections, family: Family, bits: Int, shortcuts: [Shortcut]) -> Bool {
-  0 <= bits <= 26
-    and shortcuts.size == 1 << bits
-    and every shortcut in shortcuts { is_sound(stored, family, bits, shortcut) }
-}
-
-// Whether the shortcut leaves enough of an address to reach a leaf with.
-spec fn is_sound(stored: Sections, family: Family, bits: Int, shortcut: Shortcut) -> Bool {
-  shortcut.depth <= bits
-    and checks.ends_within(stored, shortcut.link, Int(family.address_bits) - shortcut.depth)
 }

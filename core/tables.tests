@@ -168,8 +168,8 @@ test "the first blocks come at once, even if there are 2^127 of them" {
 test "shortcuts don't change any answer" (seed: u64, bits: u8) {
   given = cases.draw(seed)
   stored = helpers.build(given).stored
-  plain = with_shortcuts(stored, 0)
-  fast = with_shortcuts(stored, bits % 17)
+  plain = Table { stored, shortcuts: Shortcuts.new(stored, 0) }
+  fast = Table { stored, shortcuts: Shortcuts.new(stored, bits % 17) }
   for visitor in model.edges(given.map(each => each.prefix)) {
     expect fast.lookup(visitor) == plain.lookup(visitor)
   }
