@@ -90,7 +90,8 @@ fn has_repeats(take keys: List<Int>) -> Bool {
   false
 }
 
-// Returns a different number for each node.
+// Returns a different number for each node. Two links take all of an Int's 64 bits, including its
+// sign, so the first is moved down by half of its range to keep the product from overflowing.
 fn sort_key(node: Node) -> Int { (Int(node[0]) - (1 << 31)) * (1 << 32) + node[1] }
 
 fn node_at(stored: Sections, index: Size) -> Node {

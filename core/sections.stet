@@ -148,10 +148,17 @@ pub fn Sections.answer(self, leaf: Link) -> [u8]? {
   if leaf == trees.no_record { none } else { @record(leaf) }
 }
 
+const cache_line_size = 64
+
+// There's a shortcut for every 32 to 64 nodes, and a node takes about 6 bytes in a table of a
+// million routes. So this many lines hold what's below an average shortcut. More are slower.
+const lines_to_prefetch = 8
+
 // A node's subtree is mostly stored just before it, so its cache misses can all overlap.
 pub fn Sections.prefetch_below(self, node: Link) {
-  end = header_size + (Int(node) - @record_count) * @link_width / 4
-  for line in 1..=8 { @bytes.prefetch(end - 64 * line) }
+  links_so_far = 2 * (Int(node) - @record_count)
+  end = header_size + links_so_far * @link_width / 8
+  for line in 1..=lines_to_prefetch { @bytes.prefetch(end - cache_line_size * line) }
 }
 
 pub proof fn links_read_back(
