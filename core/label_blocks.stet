@@ -4,38 +4,49 @@ part proofs/label_blocks
 
 import addr { Addr, Net }
 import ./checks
-import ./prefixes { Bit, Family, Prefix }
+import ./prefixes { Family, Prefix }
 import ./proofs/descents { descend }
 import ./proofs/paths { is_in, widened }
 import ./sections { Sections }
 import ./trees { Link }
+import ./walks { Action, Guide, Visit, Walk }
 
 // How many of the addresses under a link have the label.
 type Coverage = empty | full | partial
 
-type Subtree { family: Family, prefix: Prefix, link: Link }
-
-// The blocks of a label, in address order with IPv4 first. They're found one at a time, since
-// shared subtrees let a small table stand for more blocks than would fit in memory.
-pub type Blocks {
+// Splits the blocks that partly have the label, and lists those that fully do.
+type LabelGuide {
   stored: read Sections,
   coverage: List<Coverage>,  // For each link.
-  pending: List<Subtree>,    // The last is the next to visit.
 }
   claim checks.is_valid(@stored) and is_summary(@stored, @coverage)
-  claim every subtree in @pending {
-    fits(@stored, subtree) and is_due(@stored, @coverage, subtree)
-  }
-  claim every visitor: Addr { times_pending(@pending, visitor) <= 1 }
 
-pub spec fn Blocks.has_label(self, visitor: Addr) -> Bool {
-  is_labeled(@stored, @coverage, visitor)
+LabelGuide is Guide {
+  Links = Link
+
+  spec fn wants(self, visitor: Addr) -> Bool { is_labeled(@stored, @coverage, visitor) }
+
+  spec fn is_due(self, visit: Visit<Link>) -> Bool { is_due(@stored, @coverage, visit) }
+
+  fn root(self, family: Family) -> Link { @stored.root(family) }
+
+  fn decide(self, visit: Visit<Link>) -> Action<Link> {
+    proof coverage_is_right(@stored, @coverage, visit)
+    match @coverage[visit.links] {
+      :empty => :skip
+      :full => :list
+      :partial => :split(@stored.child(visit.links, 0), @stored.child(visit.links, 1))
+    }
+  }
 }
+
+// The blocks of a label, in address order with IPv4 first.
+pub type Blocks { walk: Walk<LabelGuide> }
+
+pub spec fn Blocks.has_label(self, visitor: Addr) -> Bool { @walk.guide.wants(visitor) }
 
 // Whether the address is in a block that hasn't been listed yet.
-pub spec fn Blocks.is_to_come(self, visitor: Addr) -> Bool {
-  @has_label(visitor) and times_pending(@pending, visitor) > 0
-}
+pub spec fn Blocks.is_to_come(self, visitor: Addr) -> Bool { @walk.is_to_come(visitor) }
 
 pub fn start(stored: Sections, has_label: fn([u8]) -> Bool) -> Blocks {
   from stored
@@ -75,22 +86,11 @@ pub fn start(stored: Sections, has_label: fn([u8]) -> Bool) -> Blocks {
     coverage.push(if first == second { first } else { :partial })
   }
 
-  proof roots_hold_everything(stored, coverage)
   prove every visitor: Addr { descents.leaf_of(stored, visitor) <= stored.record_count } by {
     descents.reaches_a_leaf(stored, visitor)
   }
 
-  Blocks { stored, coverage, pending: [whole(stored, :v6), whole(stored, :v4)] }
-}
-
-fn whole(stored: Sections, family: Family) -> Subtree {
-  Subtree { family, prefix: prefixes.everything, link: stored.root(family) }
-}
-
-fn half(stored: Sections, subtree: Subtree, bit: Bit) -> Subtree {
-  proved require descents.is_node(stored, subtree.link) and subtree.prefix.length < 128
-
-  Subtree { ..subtree, prefix: subtree.prefix.half(bit), link: stored.child(subtree.link, bit) }
+  Blocks { walk: Walk.new(LabelGuide { stored, coverage }) }
 }
 
 pub Blocks is Iterator {
@@ -114,60 +114,9 @@ pub Blocks is Iterator {
       any other: Addr { wider.contains(other) and not @has_label(other) }
     }
 
-    while @pending.pop() is some(subtree) {
-      invariant every each in @pending { fits(@stored, each) and is_due(@stored, @coverage, each) }
-      invariant every visitor: Addr { times_pending(@pending, visitor) <= 1 }
-      invariant every visitor: Addr {
-        if is_labeled(@stored, @coverage, visitor) {
-          times_pending(@pending, visitor) == times_pending(old @pending, visitor)
-        }
-      }
-
-      decreases @pending.sum(each => most_visits(128 - each.prefix.length))
-
-      if subtree.prefix == prefixes.mapped_range {
-        proof mapped_range_holds_nothing(@stored, @coverage, subtree)
-        continue
-      }
-
-      match @coverage[subtree.link] {
-        :empty => {
-          proof coverage_is_uniform(@stored, @coverage, subtree)
-        }
-        :full => {
-          block = subtree.prefix.to_net(subtree.family)
-          proof coverage_is_uniform(@stored, @coverage, subtree)
-          proof block_is_widest(@stored, @coverage, subtree, block)
-          return block
-        }
-        :partial => {
-          proof halves_are_due(@stored, @coverage, subtree)
-
-          // The two halves take one visit fewer than the whole.
-          spec height = 128 - Int(subtree.prefix.length)
-          prove most_visits(height) == 1 + 2 * most_visits(height - 1)
-          prove half(@stored, subtree, 0).prefix.length == subtree.prefix.length + 1
-          prove half(@stored, subtree, 1).prefix.length == subtree.prefix.length + 1
-
-          @pending.push(half(@stored, subtree, 1))
-          @pending.push(half(@stored, subtree, 0))
-        }
-      }
-    }
-
-    none
+    visit = try @walk.next()
+    block = visit.block()
+    proof block_is_widest(@walk.guide.stored, @walk.guide.coverage, visit, block)
+    block
   }
-}
-
-// Whether the subtree's paths all end before an address does.
-spec fn fits(stored: Sections, subtree: Subtree) -> Bool {
-  bits_left = Int(subtree.family.address_bits) - subtree.prefix.length
-  checks.ends_within(stored, subtree.link, bits_left)
-}
-
-// The size of a complete binary tree of this height.
-pub spec fn most_visits(height: Int) -> Int {
-  claim result >= 1
-
-  if height <= 0 { 1 } else { 1 + 2 * most_visits(height - 1) }
 }

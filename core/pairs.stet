@@ -4,12 +4,12 @@ part proofs/pairs
 
 import addr { Addr, Net }
 import ./checks
-import ./label_blocks
 import ./prefixes { Bit, Family, Prefix }
 import ./proofs/descents { descend, leaf_of, link_below, record_of }
 import ./proofs/paths { is_in, is_plain, widened }
 import ./sections { Sections }
 import ./trees { Link }
+import ./walks
 
 // A block, and the link that each table has for it.
 type Pair { family: Family, prefix: Prefix, left: Link, right: Link }
@@ -120,7 +120,7 @@ pub fn Walk.next(edit self) -> Answers? {
       }
     }
 
-    decreases @pending.sum(each => label_blocks.most_visits(128 - each.prefix.length))
+    decreases @pending.sum(each => walks.most_visits(128 - each.prefix.length))
 
     if pair.prefix == prefixes.mapped_range {
       proof mapped_range_holds_nothing(@left, @right, pair)
@@ -145,7 +145,7 @@ pub fn Walk.next(edit self) -> Answers? {
 
     // The two halves take one visit fewer than the whole.
     spec height = 128 - Int(pair.prefix.length)
-    prove label_blocks.most_visits(height) == 1 + 2 * label_blocks.most_visits(height - 1)
+    prove walks.most_visits(height) == 1 + 2 * walks.most_visits(height - 1)
     prove half(@left, @right, pair, 0).prefix.length == pair.prefix.length + 1
     prove half(@left, @right, pair, 1).prefix.length == pair.prefix.length + 1
 

@@ -22,57 +22,14 @@ spec fn is_labeled(stored: Sections, coverage: [Coverage], visitor: Addr) -> Boo
   coverage.get(descents.leaf_of(stored, visitor)) == :full
 }
 
-// Whether the subtree is where its prefix leads, and was only reached because its parent is mixed.
-spec fn is_due(stored: Sections, coverage: [Coverage], subtree: Subtree) -> Bool {
+// Whether the link is where the prefix leads, and was only reached because its parent is mixed.
+spec fn is_due(stored: Sections, coverage: [Coverage], visit: Visit<Link>) -> Bool {
   opaque
 
-  Subtree { family, prefix, link } = subtree
-  if prefix == prefixes.mapped_range { return family == :v6 }
+  Visit { family, prefix, links: link } = visit
   descents.leads_to(stored, family, prefix, link)
     and (prefix.length == 0
       or coverage.get(descend(stored, family, prefix, prefix.length - 1)) == :partial)
-}
-
-spec fn holds(subtree: Subtree, visitor: Addr) -> Bool {
-  opaque
-
-  is_in(visitor, subtree.family, subtree.prefix)
-}
-
-spec fn times_pending(pending: [Subtree], visitor: Addr) -> Int {
-  pending.count(subtree => holds(subtree, visitor))
-}
-
-proof fn roots_hold_everything(stored: Sections, coverage: [Coverage]) {
-  claim is_due(stored, coverage, whole(stored, :v4))
-    and is_due(stored, coverage, whole(stored, :v6))
-  claim every visitor: Addr {
-    holds(whole(stored, :v4), visitor) != holds(whole(stored, :v6), visitor)
-  }
-}
-
-proof fn mapped_range_holds_nothing(stored: Sections, coverage: [Coverage], subtree: Subtree) {
-  require is_due(stored, coverage, subtree), subtree.prefix == prefixes.mapped_range
-  claim every visitor: Addr { not holds(subtree, visitor) }
-}
-
-proof fn halves_are_due(stored: Sections, coverage: [Coverage], subtree: Subtree) {
-  require checks.is_valid(stored), is_summary(stored, coverage), is_due(stored, coverage, subtree)
-  require subtree.prefix != prefixes.mapped_range, coverage.get(subtree.link) == :partial
-  require descents.is_node(stored, subtree.link), subtree.prefix.length < 128
-  claim is_due(stored, coverage, half(stored, subtree, 0))
-    and is_due(stored, coverage, half(stored, subtree, 1))
-  claim every visitor: Addr {
-    Int(holds(subtree, visitor))
-      == Int(holds(half(stored, subtree, 0), visitor))
-        + Int(holds(half(stored, subtree, 1), visitor))
-  }
-
-  Subtree { family, prefix, link } = subtree
-  descents.node_splits(stored, family, prefix, link, 0)
-  descents.node_splits(stored, family, prefix, link, 1)
-  paths.half_adds_a_bit(prefix, 0)
-  paths.half_adds_a_bit(prefix, 1)
 }
 
 proof fn coverage_is_inherited(
@@ -94,23 +51,42 @@ proof fn coverage_is_inherited(
   }
 }
 
-proof fn coverage_is_uniform(stored: Sections, coverage: [Coverage], subtree: Subtree) {
-  require is_summary(stored, coverage), is_due(stored, coverage, subtree)
-  require subtree.prefix != prefixes.mapped_range, coverage.get(subtree.link) != :partial
-  claim every visitor: Addr {
-    if holds(subtree, visitor) {
-      is_labeled(stored, coverage, visitor) == (coverage.get(subtree.link) == :full)
+// A block with partial coverage has a node to split, and any other is uniform.
+proof fn coverage_is_right(stored: Sections, coverage: [Coverage], visit: Visit<Link>) {
+  spec link = visit.links
+
+  require checks.is_valid(stored), is_summary(stored, coverage), is_due(stored, coverage, visit)
+
+  claim link < coverage.size
+  claim if coverage[link] == :partial {
+    descents.is_node(stored, link)
+      and visit.prefix.length < visit.family.address_bits
+      and is_due(stored, coverage, visit.half(0, stored.child(link, 0)))
+      and (visit.prefix.half(1) == prefixes.mapped_range
+        or is_due(stored, coverage, visit.half(1, stored.child(link, 1))))
+  } else {
+    every visitor: Addr {
+      if visit.holds(visitor) {
+        is_labeled(stored, coverage, visitor) == (coverage[link] == :full)
+      }
     }
   }
 
-  Subtree { family, prefix, link } = subtree
-  prove every visitor: Addr {
-    if holds(subtree, visitor) {
-      coverage.get(descents.leaf_of(stored, visitor)) == coverage.get(link)
+  Visit { family, prefix, .. } = visit
+  descents.stays_in_tree(stored, family, prefix, prefix.length)
+  if coverage[link] == :partial {
+    descents.node_splits(stored, family, prefix, link, 0)
+    descents.block_splits(stored, family, prefix, link, 0)
+    descents.block_splits(stored, family, prefix, link, 1)
+  } else {
+    prove every visitor: Addr {
+      if visit.holds(visitor) {
+        coverage.get(descents.leaf_of(stored, visitor)) == coverage.get(link)
+      }
+    } by {
+      descents.same_bits_same_link(stored, family, prefix, paths.path_of(visitor), prefix.length)
+      coverage_is_inherited(stored, coverage, family, paths.path_of(visitor), prefix.length, 128)
     }
-  } by {
-    descents.same_bits_same_link(stored, family, prefix, paths.path_of(visitor), prefix.length)
-    coverage_is_inherited(stored, coverage, family, paths.path_of(visitor), prefix.length, 128)
   }
 }
 
@@ -157,20 +133,16 @@ proof fn has_an_unlabeled_address(
   }
 }
 
-proof fn block_is_widest(stored: Sections, coverage: [Coverage], subtree: Subtree, block: Net) {
-  require checks.is_valid(stored), is_summary(stored, coverage), is_due(stored, coverage, subtree)
-  require subtree.prefix != prefixes.mapped_range
-  require Net.new(paths.first_address(subtree.family, subtree.prefix), subtree.prefix.length)
-    == block
-  claim every visitor: Addr { block.contains(visitor) == holds(subtree, visitor) }
-  claim block.contains(block.first)
+proof fn block_is_widest(stored: Sections, coverage: [Coverage], visit: Visit<Link>, block: Net) {
+  require checks.is_valid(stored), is_summary(stored, coverage), is_due(stored, coverage, visit)
+  require Net.new(paths.first_address(visit.family, visit.prefix), visit.prefix.length) == block
   claim if widened(block) is some(wider) {
     any other: Addr {
       wider.contains(other) and not is_labeled(stored, coverage, other)
     }
   }
 
-  Subtree { family, prefix, .. } = subtree
+  Visit { family, prefix, .. } = visit
   paths.has_its_first_address(family, prefix)
   paths.block_around(paths.first_address(family, prefix), prefix.length, block)
   paths.same_bits_same_prefix(prefix, prefixes.of_net(block))

@@ -1,0 +1,49 @@
+// Why a walk comes to each address once, and each of its steps ends.
+
+part of walks
+
+spec fn times_pending<Links: Plain>(pending: [Visit<Links>], visitor: Addr) -> Int {
+  pending.count(visit => visit.holds(visitor))
+}
+
+// The size of a complete binary tree of this height.
+pub spec fn most_visits(height: Int) -> Int {
+  claim result >= 1
+
+  if height <= 0 { 1 } else { 1 + 2 * most_visits(height - 1) }
+}
+
+proof fn roots_hold_everything<Links: Plain>(v4: Visit<Links>, v6: Visit<Links>) {
+  require v4.family == :v4, v6.family == :v6, v4.prefix == everything, v6.prefix == everything
+  claim is_block(v4) and is_block(v6)
+  claim every visitor: Addr { v4.holds(visitor) != v6.holds(visitor) }
+}
+
+proof fn halves_share_the_block<Links: Plain>(
+  visit: Visit<Links>,
+  first: Visit<Links>,
+  second: Visit<Links>,
+) {
+  require is_block(visit), visit.prefix.length < visit.family.address_bits
+  require first.family == visit.family, first.prefix == visit.prefix.half(0)
+  require second.family == visit.family, second.prefix == visit.prefix.half(1)
+  claim first.prefix.length == visit.prefix.length + 1
+    and second.prefix.length == first.prefix.length
+  claim is_block(first)
+  claim if second.prefix == mapped_range {
+    every visitor: Addr { not second.holds(visitor) }
+  } else {
+    is_block(second)
+  }
+
+  claim every visitor: Addr {
+    Int(visit.holds(visitor)) == Int(first.holds(visitor)) + Int(second.holds(visitor))
+  }
+
+  paths.half_adds_a_bit(visit.prefix, 0)
+  paths.half_adds_a_bit(visit.prefix, 1)
+  paths.mapped_range_bits()
+  if paths.is_mapped(visit.family, second.prefix) {
+    paths.same_bits_same_prefix(mapped_range, second.prefix)
+  }
+}
