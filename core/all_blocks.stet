@@ -2,17 +2,20 @@
 
 import addr { Addr }
 import ./checks
-import ./pairs { Walk }
+import ./pairs { PairGuide }
 import ./proofs/descents
 import ./proofs/paths { is_plain, widened }
 import ./sections { Sections }
 import ./tables { Found }
+import ./walks { Walk }
 
 // The blocks that lookups return, each once, in address order with IPv4 first.
-pub type AllBlocks { walk: Walk }
-  claim every visitor: Addr { @walk.left_record(visitor) == @walk.right_record(visitor) }
+pub type AllBlocks { walk: Walk<PairGuide> }
+  claim every visitor: Addr {
+    @walk.guide.left_record(visitor) == @walk.guide.right_record(visitor)
+  }
 
-pub spec fn AllBlocks.record_of(self, visitor: Addr) -> [u8]? { @walk.left_record(visitor) }
+pub spec fn AllBlocks.record_of(self, visitor: Addr) -> [u8]? { @walk.guide.left_record(visitor) }
 
 // Whether the address is in a block that hasn't been listed yet.
 pub spec fn AllBlocks.is_to_come(self, visitor: Addr) -> Bool { @walk.is_to_come(visitor) }
@@ -25,7 +28,7 @@ pub fn start(stored: Sections) -> AllBlocks {
   }
 
   // The table is walked beside itself, and with no matches, nothing is skipped.
-  AllBlocks { walk: Walk.new(stored, stored, matches: []) }
+  AllBlocks { walk: Walk.new(PairGuide.new(stored, stored, matches: [])) }
 }
 
 pub AllBlocks is Iterator {
@@ -59,7 +62,8 @@ pub AllBlocks is Iterator {
       any other: Addr { wider.contains(other) and @record_of(other) != found.record }
     }
 
-    found = try @walk.next()
+    visit = try @walk.next()
+    found = @walk.guide.answers(visit)
     Found { record: found.left, block: found.block }
   }
 }

@@ -3,22 +3,23 @@
 import addr { Addr, Net }
 import ./checks
 import ./node_index { NodeIndex }
-import ./pairs { Walk }
+import ./pairs { PairGuide }
 import ./proofs/descents { leaf_of, record_at, record_of }
 import ./proofs/paths { is_plain, widened }
 import ./sections { Sections }
 import ./trees { Link, Node }
+import ./walks { Walk }
 
 // All of the block's addresses had the old record and now have the new one. The two differ, and
 // either may be none. Each is a slice of its table's bytes.
 pub data Change { block: Net, old_record: [u8]?, new_record: [u8]? }
 
 // The changes from one table to another, in address order with IPv4 first.
-pub type Changes { walk: Walk }
+pub type Changes { walk: Walk<PairGuide> }
 
-pub spec fn Changes.old_record(self, visitor: Addr) -> [u8]? { @walk.left_record(visitor) }
+pub spec fn Changes.old_record(self, visitor: Addr) -> [u8]? { @walk.guide.left_record(visitor) }
 
-pub spec fn Changes.new_record(self, visitor: Addr) -> [u8]? { @walk.right_record(visitor) }
+pub spec fn Changes.new_record(self, visitor: Addr) -> [u8]? { @walk.guide.right_record(visitor) }
 
 // Whether the address is in a change that hasn't been listed yet.
 pub spec fn Changes.is_to_come(self, visitor: Addr) -> Bool { @walk.is_to_come(visitor) }
@@ -49,7 +50,7 @@ pub fn start(before: Sections, after: Sections) -> Changes {
     )
   }
 
-  Changes { walk: Walk.new(before, after, matches) }
+  Changes { walk: Walk.new(PairGuide.new(before, after, matches)) }
 }
 
 // Returns the new table's leaf for each of the old one's, if it has one with the same answer.
@@ -151,7 +152,8 @@ pub Changes is Iterator {
       }
     }
 
-    found = try @walk.next()
+    visit = try @walk.next()
+    found = @walk.guide.answers(visit)
     Change { block: found.block, old_record: found.left, new_record: found.right }
   }
 }

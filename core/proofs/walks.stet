@@ -7,7 +7,7 @@ spec fn times_pending<Links: Plain>(pending: [Visit<Links>], visitor: Addr) -> I
 }
 
 // The size of a complete binary tree of this height.
-pub spec fn most_visits(height: Int) -> Int {
+spec fn most_visits(height: Int) -> Int {
   claim result >= 1
 
   if height <= 0 { 1 } else { 1 + 2 * most_visits(height - 1) }
@@ -29,7 +29,7 @@ proof fn halves_share_the_block<Links: Plain>(
   require second.family == visit.family, second.prefix == visit.prefix.half(1)
   claim first.prefix.length == visit.prefix.length + 1
     and second.prefix.length == first.prefix.length
-  claim is_block(first)
+  claim is_block(first) and first.prefix != mapped_range
   claim if second.prefix == mapped_range {
     every visitor: Addr { not second.holds(visitor) }
   } else {
