@@ -1,4 +1,5 @@
 import crc
+import ../test/support/routes { build }
 import ../tests/cases
 import ../tests/helpers
 import ../tests/model
@@ -167,7 +168,7 @@ test "the first blocks come at once, even if there are 2^127 of them" {
 // Tables as small as these get few shortcuts or none, unless they're asked for.
 test "shortcuts don't change any answer" (seed: u64, bits: u8) {
   given = cases.draw(seed)
-  stored = helpers.build(given).stored
+  stored = build(given).stored
   plain = Table { stored, shortcuts: Shortcuts.new(stored, 0) }
   fast = Table { stored, shortcuts: Shortcuts.new(stored, bits % 17) }
   for visitor in model.edges(given.map(each => each.prefix)) {
@@ -176,7 +177,7 @@ test "shortcuts don't change any answer" (seed: u64, bits: u8) {
 }
 
 test "nothing is stored twice or left unused, and no narrower link would do" (seed: u64) {
-  table = helpers.build(cases.draw(seed))
+  table = build(cases.draw(seed))
   stored = table.stored
   var nodes = Set<Node>(), linked = Set.of([trees.no_record, stored.root(:v4), stored.root(:v6)])
   for link in Int(stored.record_count) + 1..=stored.last_link() {

@@ -6,15 +6,13 @@
 import addr { Addr, Net }
 import netlabels { Builder, Table }
 import random { Rng }
+import ./support/routes { Route, build, builder_of, usual_limit }
 
 const v4_prefixes = 1_000_000
 const v6_prefixes = 250_000
 const providers = 70_000
 const regions = 250
 const lookups = 1_000_000
-const usual_limit = 25_000_000  // README.md gives this for an overlay's work.
-
-data Route { prefix: Net, record: Text }
 
 // Routes come in clusters that are mostly one provider's, with /24 and /48 the usual lengths.
 fn draw_routes(edit rng: Rng, count: Int, is_v4: Bool) -> List<Route> {
@@ -139,14 +137,6 @@ fn time_listing(table: Table, plain: addr.Table<Text>, borders: [Addr], routes: 
     check(is_listed == is_in_region(plain, edge), "listing at {edge}")
   }
 }
-
-fn builder_of(routes: [Route]) -> Builder {
-  var builder = Builder.new()
-  for route in routes { builder.add(route.prefix, route.record) }
-  builder
-}
-
-fn build(routes: [Route]) -> Table { builder_of(routes).build() }
 
 // One prefix in a hundred gets a second provider, and the rule keeps both.
 fn time_settling(routes: [Route]) {

@@ -1,6 +1,7 @@
 import netlabels { Builder, Table }
+import ../test/support/routes { Route, build }
 import ./cases
-import ./helpers { Given, address, build, line_for, net, table_of }
+import ./helpers { address, line_for, net, table_of }
 import ./model
 import ./unusual
 
@@ -56,7 +57,7 @@ test "the first blocks come at once, even if there are 2^128 of them" {
   }
 }
 
-fn expect_right_listing(given: [Given], seed: u64) {
+fn expect_right_listing(given: [Route], seed: u64) {
   built = build(given)
   table = unusual.reordered(built, seed)
   listed = table.all_blocks().list()
@@ -80,6 +81,6 @@ test "the whole listing is in order, and agrees with the lookup of every address
 
 test "a block that only looks like the mapped range is in the whole listing" {
   for prefix in cases.near_mapped_range() {
-    expect_right_listing([Given { prefix, record: "a" }], 0)
+    expect_right_listing([Route { prefix, record: "a" }], 0)
   }
 }

@@ -1,6 +1,7 @@
 import netlabels { Builder, Conflict, Table }
+import ../test/support/routes { Route, build }
 import ./cases
-import ./helpers { Given, address, build, net, table_of }
+import ./helpers { address, net, table_of }
 import ./model
 
 test "tables that mean the same have the same bytes" {
@@ -31,7 +32,7 @@ test "a conflict is found at every length, in both families" {
   inside = address(each("203.0.113.77", "2001:db8::ffff:0:1", "::fffe:0:1"))
   for length in 0..=model.address_bits(inside) {
     prefix = cases.block_at(inside, length)
-    given = [Given { prefix, record: "a" }, Given { prefix, record: "b" }]
+    given = [Route { prefix, record: "a" }, Route { prefix, record: "b" }]
     expect build(given) fails Conflict(conflict) and conflict.prefix == prefix
   }
 }

@@ -2,7 +2,8 @@
 
 import addr { Addr, Net }
 import random { Rng }
-import ./helpers { Given, net }
+import ../test/support/routes { Route }
+import ./helpers { net }
 import ./model
 
 // These are at the ends of each family, where an address crosses from one word to the next, and
@@ -25,8 +26,8 @@ const landmarks: List<Text> = [
 // Returns up to 100 prefixes with no conflicts. They come from a few neighborhoods, so that they
 // often nest and meet, and some are given twice. With few records many blocks merge, and with many
 // the links and offsets get wider.
-pub fn draw(seed: u64) -> List<Given> {
-  var rng = random.new(seed), given = List<Given>()
+pub fn draw(seed: u64) -> List<Route> {
+  var rng = random.new(seed), given = List<Route>()
   neighborhoods = List.filled_by(rng.between(1, 4), _ => draw_neighborhood(edit rng))
   record_count = pick(edit rng, [1, 2, 3, 3, 8, 300])
   levels = pick(edit rng, [2, 4, 4, 8])
@@ -40,18 +41,18 @@ pub fn draw(seed: u64) -> List<Given> {
 
     earlier = given.first_where(each => model.is_same_block(each.prefix, prefix))
     record = earlier?.record else numbered_record(rng.below(record_count))
-    given.push(Given { prefix: respelled(edit rng, prefix), record })
+    given.push(Route { prefix: respelled(edit rng, prefix), record })
   }
 
   given
 }
 
 // Returns a draw in which a few prefixes are given again, often with another record.
-pub fn draw_with_conflicts(seed: u64) -> List<Given> {
+pub fn draw_with_conflicts(seed: u64) -> List<Route> {
   var given = draw(seed), rng = random.new(~seed)
   for each in rng.sample(given, min(given.size, 3)) {
     prefix = respelled(edit rng, each.prefix)
-    given.push(Given { prefix, record: numbered_record(rng.below(3)) })
+    given.push(Route { prefix, record: numbered_record(rng.below(3)) })
   }
 
   rng.shuffle(edit given)
@@ -59,14 +60,14 @@ pub fn draw_with_conflicts(seed: u64) -> List<Given> {
 }
 
 // Returns a draw in which a few or most of the prefixes are given again, some of them many times.
-pub fn draw_with_disputes(seed: u64) -> List<Given> {
+pub fn draw_with_disputes(seed: u64) -> List<Route> {
   var given = draw(seed), rng = random.new(~seed)
   share = pick(edit rng, [0.1, 0.5, 0.9])
   for each in copy given {
     if not rng.chance(share) { continue }
     for _ in 0..pick(edit rng, [1, 1, 2, 6]) {
       prefix = respelled(edit rng, each.prefix)
-      given.push(Given { prefix, record: numbered_record(rng.below(6)) })
+      given.push(Route { prefix, record: numbered_record(rng.below(6)) })
     }
   }
 
@@ -76,8 +77,8 @@ pub fn draw_with_disputes(seed: u64) -> List<Given> {
 
 // Returns the prefixes of two tables that have much in common. Each prefix of a draw goes in one,
 // or in both, where it may have different records.
-pub fn draw_two(seed: u64) -> (List<Given>, List<Given>) {
-  var rng = random.new(~seed), first = List<Given>(), second = List<Given>()
+pub fn draw_two(seed: u64) -> (List<Route>, List<Route>) {
+  var rng = random.new(~seed), first = List<Route>(), second = List<Route>()
   given = draw(seed)
   shared = pick(edit rng, [0.0, 0.5, 0.9])
   for i, each in given {
@@ -85,7 +86,7 @@ pub fn draw_two(seed: u64) -> (List<Given>, List<Given>) {
     if rng.chance(shared) {
       first.push(each)
       record = if rng.chance(0.8) { each.record } else { numbered_record(rng.below(4)) }
-      second.push(Given { prefix: each.prefix, record })
+      second.push(Route { prefix: each.prefix, record })
     } else if rng.chance(0.5) {
       first.push(each)
     } else {

@@ -1,6 +1,7 @@
 import netlabels { Table }
+import ../test/support/routes { Route, build }
 import ./cases
-import ./helpers { Given, build, changes_between, net, table_of }
+import ./helpers { changes_between, net, table_of }
 import ./model
 import ./unusual
 
@@ -42,7 +43,7 @@ test "the next change, or that there's none, comes at once among 2^128 blocks" {
   expect table_of(["::/0 b"]).changes_to(table).get(2)?.block == net("::4/128")
 }
 
-fn expect_right_changes(before: [Given], after: [Given], seed: u64) {
+fn expect_right_changes(before: [Route], after: [Route], seed: u64) {
   old_table = build(before)
   new_table = unusual.reordered(build(after), seed)
   changes = old_table.changes_to(new_table).list()
@@ -78,6 +79,6 @@ test "the changes cover just the addresses that moved, in order and at their wid
 
 test "a change that only looks like the mapped range is listed" {
   for prefix in cases.near_mapped_range() {
-    expect_right_changes([], [Given { prefix, record: "a" }], 0)
+    expect_right_changes([], [Route { prefix, record: "a" }], 0)
   }
 }

@@ -1,9 +1,8 @@
 import netlabels { Conflict, Table }
 import random
+import ../test/support/routes { Route, build, builder_of }
 import ./cases
-import ./helpers {
-  Given, address, build, builder_of, changes_between, line_for, net, parsed, table_of,
-}
+import ./helpers { address, changes_between, line_for, net, parsed, table_of }
 import ./model
 
 fn table_with(lines: [Str], rule: fn([[u8]]) -> List<u8>) -> Table {
@@ -92,7 +91,7 @@ test "a rule is called once for a prefix beside the mapped range" {
 }
 
 // The rule answers at random, with a record that it was handed, another prefix's or a new one.
-fn expect_settled(given: [Given], seed: u64) {
+fn expect_settled(given: [Route], seed: u64) {
   var rng = random.new(seed), handed = List<List<Text>>(), returned = List<Text>()
   table = builder_of(given).build_with(records => {
     texts = records.map(record => record.utf8_lossy())
@@ -107,7 +106,7 @@ fn expect_settled(given: [Given], seed: u64) {
   expect handed == disputes.map(dispute => dispute.records)
 
   rulings = List.filled_by(disputes.size, i => {
-    Given { prefix: disputes[i].prefix, record: returned[i] }
+    Route { prefix: disputes[i].prefix, record: returned[i] }
   })
 
   settled = model.settled(given, rulings)
@@ -123,10 +122,10 @@ test "each dispute goes to the rule once, in order, and gets what it returns" (s
 
 test "nested disputes are settled at every length, in both families" {
   inside = address(each("203.0.113.77", "2001:db8::ffff:0:1", "::fffe:0:1", "::ffff:0:1"))
-  var given = List<Given>()
+  var given = List<Route>()
   for length in 0..=model.address_bits(inside) {
     prefix = cases.block_at(inside, length)
-    given.extend([Given { prefix, record: "a" }, Given { prefix, record: "b{length}" }])
+    given.extend([Route { prefix, record: "a" }, Route { prefix, record: "b{length}" }])
   }
 
   expect_settled(given, seed: 1)

@@ -1,7 +1,6 @@
 import addr { Addr, Net }
-import netlabels { Builder, Found, Table }
-
-pub data Given { prefix: Net, record: Text }
+import netlabels { Found, Table }
+import ../test/support/routes { Route, build }
 
 pub fn net(text: Str) -> Net { addr.parse_net(text) else panic("not a network") }
 
@@ -20,19 +19,11 @@ pub fn changes_between(before: Table, after: Table) -> List<Text> {
   })
 }
 
-pub fn builder_of(given: [Given]) -> Builder {
-  var builder = Builder.new()
-  for each in given { builder.add(each.prefix, each.record) }
-  builder
-}
-
-pub fn build(given: [Given]) -> Table { builder_of(given).build() }
-
 // Takes entries such as "10.0.0.0/8 office".
-pub fn parsed(lines: [Str]) -> List<Given> {
+pub fn parsed(lines: [Str]) -> List<Route> {
   lines.map(line => {
     (prefix, record) = line.cut(' ')
-    Given { prefix: net(prefix), record: record else "" }
+    Route { prefix: net(prefix), record: record else "" }
   })
 }
 

@@ -1,7 +1,8 @@
 import addr { Net }
 import netlabels { Blocks }
+import ../test/support/routes { Route, build }
 import ./cases
-import ./helpers { Given, build, net, table_of }
+import ./helpers { net, table_of }
 import ./model
 
 fn shown(take blocks: Blocks) -> Text { (take blocks).map(block => "{block}").join(" ") }
@@ -45,7 +46,7 @@ test "two listings can be read in turns, and each stays at its end" {
   }
 }
 
-fn expect_fewest_blocks(given: [Given], blocks: [Net], is_labeled: fn(Str) -> Bool) {
+fn expect_fewest_blocks(given: [Route], blocks: [Net], is_labeled: fn(Str) -> Bool) {
   // Each address with the label is in one block, and any other is in none.
   for visitor in model.edges(given.map(each => each.prefix) + blocks) {
     has_label = model.record_of(given, visitor) is some(record) and is_labeled(record)
@@ -78,7 +79,7 @@ test "so do the blocks of a label that several records share" (seed: u64) {
 test "a block that only looks like the mapped range is listed" {
   expect shown(table_of(["2001:db8::ffff:0:0/96 a"]).blocks("a")) == "2001:db8::ffff:0:0/96"
   for prefix in cases.near_mapped_range() {
-    given = [Given { prefix, record: "a" }]
+    given = [Route { prefix, record: "a" }]
     expect_fewest_blocks(given, build(given).blocks("a").list(), record => record == "a")
   }
 }

@@ -3,12 +3,10 @@ import random { Rng }
 import ../core/prefixes { Family }
 import ../core/sections { Sections }
 import ../core/trees { Link, no_record }
+import ../test/support/routes { build, usual_limit }
 import ./cases
-import ./helpers { address, build, table_of }
+import ./helpers { address, table_of }
 import ./unusual
-
-// README.md gives this limit for two tables of a million routes.
-const usual_limit = 25_000_000
 
 fn without(table: Table, record: Str) -> Table { table_of([]).overlaid_with(table, eraser: record) }
 

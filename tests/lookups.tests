@@ -1,7 +1,8 @@
 import netlabels { Table }
 import random
+import ../test/support/routes { Route, build }
 import ./cases
-import ./helpers { Given, address, build, table_of }
+import ./helpers { address, table_of }
 import ./model
 
 fn answer(table: Table, visitor: Str) -> Text {
@@ -37,7 +38,7 @@ test "an IPv4 address is the same visitor in IPv6 form, and so is a prefix" {
   expect answer(table, "::1") == "other in ::/0"
 }
 
-fn expect_right_answers(given: [Given]) {
+fn expect_right_answers(given: [Route]) {
   survey = model.survey(given)
   table = Table.open(build(given).bytes())
   for visitor in model.edges(given.map(each => each.prefix)) {
@@ -59,7 +60,7 @@ test "each address gets its longest prefix's record, and the widest uniform bloc
 test "a block that only looks like the mapped range, or like its sibling, is an ordinary one" {
   table = table_of(["2001:db8::fffe:0:0/96 a"])
   expect answer(table, "2001:db8::ffff:0:1") == "nothing in 2001:db8::ffff:0:0/96"
-  for prefix in cases.near_mapped_range() { expect_right_answers([Given { prefix, record: "a" }]) }
+  for prefix in cases.near_mapped_range() { expect_right_answers([Route { prefix, record: "a" }]) }
 }
 
 test "the order of the prefixes doesn't change a byte" (seed: u64) {

@@ -1,23 +1,24 @@
 // A slow, plain version of the spec. It knows nothing of trees, and calls none of the package.
 
 import addr { Addr, Net }
-import ./helpers { Given, net }
+import ../test/support/routes { Route }
+import ./helpers { net }
 
-pub fn record_of(given: [Given], visitor: Addr) -> Text? {
+pub fn record_of(given: [Route], visitor: Addr) -> Text? {
   matching = given.filter(each => each.prefix.contains(visitor))
   matching.min_by(each => host_bits(each.prefix))?.record
 }
 
-pub fn overlaid_record(lower: [Given], upper: [Given], eraser: Str?, visitor: Addr) -> Text? {
+pub fn overlaid_record(lower: [Route], upper: [Route], eraser: Str?, visitor: Addr) -> Text? {
   correction = record_of(upper, visitor) else return record_of(lower, visitor)
   if correction[..] == eraser { none } else { correction }
 }
 
 // Returns prefixes that give each address the overlay's answer. None of them overlap.
-pub fn overlaid(lower: [Given], upper: [Given], eraser: Str?) -> List<Given> {
+pub fn overlaid(lower: [Route], upper: [Route], eraser: Str?) -> List<Route> {
   prefixes = (lower + upper).map(each => plainly_spelled(each.prefix))
   (pieces(net("0.0.0.0/0"), prefixes) + pieces(net("::/0"), prefixes)).filter_map(prefix => {
-    Given { prefix, record: try overlaid_record(lower, upper, eraser, prefix.first) }
+    Route { prefix, record: try overlaid_record(lower, upper, eraser, prefix.first) }
   })
 }
 
@@ -32,7 +33,7 @@ fn pieces(block: Net, prefixes: [Net]) -> List<Net> {
 }
 
 // Returns the lowest block that was given two different records, with IPv4 first and in IPv4 form.
-pub fn first_conflict(given: [Given]) -> Net? {
+pub fn first_conflict(given: [Route]) -> Net? {
   var lowest: Net? = none
   for a in given {
     if given.any(b => is_same_block(a.prefix, b.prefix) and a.record != b.record) {
@@ -48,7 +49,7 @@ pub data Dispute { prefix: Net, records: List<Text> }
 
 // Returns each block that was given different records, with those records sorted. The lowest block
 // comes first.
-pub fn disputes(given: [Given]) -> List<Dispute> {
+pub fn disputes(given: [Route]) -> List<Dispute> {
   var found = List<Dispute>(), left = copy given
   while first_conflict(left) is some(prefix) {
     records = left.filter(each => is_same_block(each.prefix, prefix)).map(each => each.record)
@@ -60,7 +61,7 @@ pub fn disputes(given: [Given]) -> List<Dispute> {
 }
 
 // Adds each ruling's block once, in place of all that it was given.
-pub fn settled(given: [Given], rulings: [Given]) -> List<Given> {
+pub fn settled(given: [Route], rulings: [Route]) -> List<Route> {
   given.filter(each => not rulings.any(ruling => is_same_block(ruling.prefix, each.prefix)))
     + rulings
 }
@@ -96,9 +97,9 @@ pub fn edges(blocks: [Net]) -> List<Addr> {
 }
 
 // The record at each edge of the given prefixes.
-pub type Survey { points: List<(Addr, Text?)>, given: List<Given> }
+pub type Survey { points: List<(Addr, Text?)>, given: List<Route> }
 
-pub fn survey(given: [Given]) -> Survey {
+pub fn survey(given: [Route]) -> Survey {
   points = edges(given.map(each => each.prefix)).map(edge => (edge, record_of(given, edge)))
   Survey { points, given: copy given }
 }

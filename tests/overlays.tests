@@ -1,5 +1,6 @@
+import ../test/support/routes { Route, build }
 import ./cases
-import ./helpers { Given, address, build, changes_between, line_for, table_of }
+import ./helpers { address, changes_between, line_for, table_of }
 import ./model
 import ./unusual
 
@@ -73,7 +74,7 @@ test "an empty table changes nothing, over or under another" (seed: u64) {
   expect table_of([]).overlaid_with(table).bytes() == table.bytes()
 }
 
-fn expect_right_overlay(lower: [Given], upper: [Given], eraser: Str?, seed: u64) {
+fn expect_right_overlay(lower: [Route], upper: [Route], eraser: Str?, seed: u64) {
   table = unusual.reordered(build(lower), seed)
     .overlaid_with(unusual.reordered(build(upper), ~seed), eraser?.bytes)
 
@@ -92,15 +93,15 @@ test "an overlay has the right answers, and the bytes of a fresh build" (seed: u
 }
 
 test "a correction near the mapped range is an ordinary one" {
-  lower = [Given { prefix: helpers.net("::fffe:8000:0/97"), record: "a" }]
+  lower = [Route { prefix: helpers.net("::fffe:8000:0/97"), record: "a" }]
   for prefix in cases.near_mapped_range() {
-    expect_right_overlay(lower, [Given { prefix, record: "b" }], none, 0)
+    expect_right_overlay(lower, [Route { prefix, record: "b" }], none, 0)
   }
 }
 
 // The same subtrees turn up many times, at different depths and in both families.
-fn dense(choices: [u8; 48]) -> List<Given> {
-  var given = List<Given>()
+fn dense(choices: [u8; 48]) -> List<Route> {
+  var given = List<Route>()
   for i, choice in choices {
     prefix = if i < 32 {
       cases.block_at(:v4(u32(i) << 27), 5)
@@ -108,7 +109,7 @@ fn dense(choices: [u8; 48]) -> List<Given> {
       cases.block_at(:v6(u64(i - 32) << 60, 0), 4)
     }
 
-    if choice % 3 > 0 { given.push(Given { prefix, record: "{choice % 3}" }) }
+    if choice % 3 > 0 { given.push(Route { prefix, record: "{choice % 3}" }) }
   }
 
   given
