@@ -1,6 +1,4 @@
-import addr
-
-fn net(text: Str) -> Net { addr.parse_net(text) else panic("not a network") }
+import ../tests/helpers { net }
 
 test "both families start at the top bit" {
   expect of_net(net("128.0.0.0/1")) == Prefix { high: 1 << 63, low: 0, length: 1 }

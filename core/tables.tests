@@ -157,14 +157,6 @@ test "a forged table is either refused or safe to search" (changes: List<(u8, u8
   for block in table.blocks("EU") { expect table.lookup(block.first).record == "EU".bytes }
 }
 
-test "the first blocks come at once, even if there are 2^127 of them" {
-  // Every even IPv6 address has the record.
-  nodes: List<Node> = [[1, 0]] + List.filled_by(127, i => [u32(i + 2); 2])
-  table = Table.open(encoding.encode(["even"], nodes, [0, 129]))
-  expect table.blocks("even").get(3) == addr.parse_net("::6/128")
-  expect table.blocks("odd").first() is none
-}
-
 // Tables as small as these get few shortcuts or none, unless they're asked for.
 test "shortcuts don't change any answer" (seed: u64, bits: u8) {
   given = cases.draw(seed)

@@ -1,12 +1,12 @@
-import addr
+import ../tests/helpers { net }
 import ./prefixes
 
 // The records are 1 and 2, so the first node is 3.
 fn folded(given: [(Str, Link)]) -> (Link, List<Node>) {
-  var entries = given.map(((text, record)) => {
-    net = addr.parse_net(text) else panic("not a network")
-    Entry { prefix: prefixes.of_net(net), record }
-  })
+  var entries = List<Entry>()
+  for (text, record) in given {
+    entries.push(Entry { prefix: prefixes.of_net(net(text)), record })
+  }
 
   sort(edit entries)
   var tree = Tree.new(2)

@@ -1,11 +1,9 @@
 import netlabels { Builder, Table }
 import ../test/support/routes { Route, build }
 import ./cases
-import ./helpers { address, line_for, net, table_of }
+import ./helpers { answer, line_for, net, table_of, whole_listing }
 import ./model
 import ./unusual
-
-fn shown(table: Table) -> List<Text> { table.all_blocks().map(line_for) }
 
 fn rebuilt(table: Table) -> Table {
   var builder = Builder.new()
@@ -17,12 +15,12 @@ fn rebuilt(table: Table) -> Table {
 }
 
 test "an empty table is listed as one gap for each family" {
-  expect shown(table_of([])) == ["0.0.0.0/0 none", "::/0 none"]
+  expect whole_listing(table_of([])) == ["0.0.0.0/0 none", "::/0 none"]
 }
 
 test "the whole listing has the gaps too, and builds the same table" {
   table = table_of(["0.0.0.0/1 a", "64.0.0.0/2 b", "192.0.0.0/2 ", "8000::/1 a"])
-  expect shown(table) == [
+  expect whole_listing(table) == [
     "0.0.0.0/2 'a'",
     "64.0.0.0/2 'b'",
     "128.0.0.0/2 none",
@@ -35,7 +33,7 @@ test "the whole listing has the gaps too, and builds the same table" {
 }
 
 test "the whole listing steps over the mapped range" {
-  lines = shown(table_of(["::fffe:0:0/97 a"]))
+  lines = whole_listing(table_of(["::fffe:0:0/97 a"]))
   at = try lines.find("::fffe:0:0/97 'a'")
   expect lines[at + 1..at + 3] == ["::fffe:8000:0/97 none", "::1:0:0:0/80 none"]
 }
@@ -46,7 +44,7 @@ test "the last address of each family is listed and looked up like any other" {
   expect table.node_count() == 128 and table.link_width() == 8
   expect table.all_blocks().count() == 162
   expect table.blocks("top").list() == tops.map(net)
-  expect line_for(table.lookup(address("255.255.255.254"))) == "255.255.255.254/32 none"
+  expect answer(table, "255.255.255.254") == "255.255.255.254/32 none"
 }
 
 test "the first blocks come at once, even if there are 2^128 of them" {

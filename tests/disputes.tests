@@ -2,14 +2,12 @@ import netlabels { Conflict, Table }
 import random
 import ../test/support/routes { Route, build, builder_of }
 import ./cases
-import ./helpers { address, changes_between, line_for, net, parsed, table_of }
+import ./helpers { address, answer, changes_between, net, parsed, table_of, whole_listing }
 import ./model
 
 fn table_with(lines: [Str], rule: fn([[u8]]) -> List<u8>) -> Table {
   builder_of(parsed(lines)).build_with(rule)
 }
-
-fn answer(table: Table, visitor: Str) -> Text { line_for(table.lookup(address(visitor))) }
 
 fn how_many(records: [[u8]]) -> List<u8> { "{records.size}".bytes }
 
@@ -60,7 +58,7 @@ test "a rule's record can be an overlay's eraser" {
 
 test "the empty record can be in a dispute, and the families are settled apart" {
   table = table_with(["0.0.0.0/0 ", "0.0.0.0/0 a", "::/0 a"], how_many)
-  expect table.all_blocks().map(line_for) == ["0.0.0.0/0 '2'", "::/0 'a'"]
+  expect whole_listing(table) == ["0.0.0.0/0 '2'", "::/0 'a'"]
 }
 
 test "a rule's record is left out if longer prefixes hide it" {

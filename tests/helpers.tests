@@ -13,6 +13,10 @@ pub fn quoted(record: [u8]?) -> Text {
 
 pub fn line_for(found: Found) -> Text { "{found.block} {quoted(found.record)}" }
 
+pub fn answer(table: Table, visitor: Str) -> Text { line_for(table.lookup(address(visitor))) }
+
+pub fn whole_listing(table: Table) -> List<Text> { table.all_blocks().map(line_for) }
+
 pub fn changes_between(before: Table, after: Table) -> List<Text> {
   before.changes_to(after).map(change => {
     "{change.block} {quoted(change.old_record)} to {quoted(change.new_record)}"
@@ -28,3 +32,8 @@ pub fn parsed(lines: [Str]) -> List<Route> {
 }
 
 pub fn table_of(lines: [Str]) -> Table { build(parsed(lines)) }
+
+// Returns the table with gaps where it had this record.
+pub fn without(table: Table, record: Str) -> Table {
+  table_of([]).overlaid_with(table, eraser: record)
+}

@@ -2,28 +2,30 @@ import addr { Net }
 import netlabels { Blocks }
 import ../test/support/routes { Route, build }
 import ./cases
-import ./helpers { net, table_of }
+import ./helpers { net, table_of, without }
 import ./model
+import ./unusual
 
-fn shown(take blocks: Blocks) -> Text { (take blocks).map(block => "{block}").join(" ") }
+fn in_one_line(take blocks: Blocks) -> Text { (take blocks).map(block => "{block}").join(" ") }
 
 test "a label's blocks go around a hole, and are joined where they can be" {
   table = table_of(["10.0.0.0/8 a", "10.64.0.0/10 b", "12.0.0.0/8 a", "13.0.0.0/8 a", "::/1 a"])
-  expect shown(table.blocks("a")) == "10.0.0.0/10 10.128.0.0/9 12.0.0.0/7 ::/1"
-  expect shown(table.blocks("b")) == "10.64.0.0/10"
+  expect in_one_line(table.blocks("a")) == "10.0.0.0/10 10.128.0.0/9 12.0.0.0/7 ::/1"
+  expect in_one_line(table.blocks("b")) == "10.64.0.0/10"
 }
 
 test "a label that nothing has gets no blocks" {
   table = table_of(["10.0.0.0/8 ab"])
-  expect shown(table.blocks(each("", "a", "abc"))) == ""
-  expect shown(table_of([]).blocks_where(_ => true)) == ""
+  expect in_one_line(table.blocks(each("", "a", "abc"))) == ""
+  expect in_one_line(table_of([]).blocks_where(_ => true)) == ""
 }
 
 test "blocks are joined across the records that share a label" {
   table = table_of(["10.0.0.0/9 eu acme", "10.128.0.0/9 eu bolt", "11.0.0.0/8 us acme"])
-  expect shown(table.blocks_where(record => record.starts_with("eu "))) == "10.0.0.0/8"
-  expect shown(table.blocks_where(record => record.ends_with(" acme"))) == "10.0.0.0/9 11.0.0.0/8"
-  expect shown(table.blocks_where(_ => true)) == "10.0.0.0/7"
+  expect in_one_line(table.blocks_where(record => record.starts_with("eu "))) == "10.0.0.0/8"
+  expect in_one_line(table.blocks_where(record => record.ends_with(" acme")))
+    == "10.0.0.0/9 11.0.0.0/8"
+  expect in_one_line(table.blocks_where(_ => true)) == "10.0.0.0/7"
 }
 
 test "a hole of one address takes a block at every length" {
@@ -33,8 +35,8 @@ test "a hole of one address takes a block at every length" {
 
 test "no block is inside the mapped range, where it would stand for IPv4 addresses" {
   table = table_of(["::fffc:0:0/94 a", "::fffe:0:0/97 b"])
-  expect shown(table.blocks("a")) == "::fffc:0:0/95 ::fffe:8000:0/97"
-  expect shown(table.blocks("b")) == "::fffe:0:0/97"
+  expect in_one_line(table.blocks("a")) == "::fffc:0:0/95 ::fffe:8000:0/97"
+  expect in_one_line(table.blocks("b")) == "::fffe:0:0/97"
 }
 
 test "two listings can be read in turns, and each stays at its end" {
@@ -44,6 +46,13 @@ test "two listings can be read in turns, and each stays at its end" {
     expect one.next() == expected
     expect other.next() == expected
   }
+}
+
+test "the first blocks come at once, even if there are 2^127 of them" {
+  both = unusual.even_and_odd()
+  table = each(both, without(both, "b"))
+  expect table.blocks("a").get(3) == net("::6/128")
+  expect table.blocks("c").first() is none
 }
 
 fn expect_fewest_blocks(given: [Route], blocks: [Net], is_labeled: fn(Str) -> Bool) {
@@ -77,7 +86,7 @@ test "so do the blocks of a label that several records share" (seed: u64) {
 }
 
 test "a block that only looks like the mapped range is listed" {
-  expect shown(table_of(["2001:db8::ffff:0:0/96 a"]).blocks("a")) == "2001:db8::ffff:0:0/96"
+  expect in_one_line(table_of(["2001:db8::ffff:0:0/96 a"]).blocks("a")) == "2001:db8::ffff:0:0/96"
   for prefix in cases.near_mapped_range() {
     given = [Route { prefix, record: "a" }]
     expect_fewest_blocks(given, build(given).blocks("a").list(), record => record == "a")

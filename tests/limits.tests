@@ -5,10 +5,8 @@ import ../core/sections { Sections }
 import ../core/trees { Link, no_record }
 import ../test/support/routes { build, usual_limit }
 import ./cases
-import ./helpers { address, table_of }
+import ./helpers { address, table_of, without }
 import ./unusual
-
-fn without(table: Table, record: Str) -> Table { table_of([]).overlaid_with(table, eraser: record) }
 
 test "within its limit, an overlay has the same bytes as with none" {
   lower = table_of(["10.0.0.0/8 eu", "10.1.2.0/24 us"])

@@ -2,40 +2,35 @@ import netlabels { Table }
 import random
 import ../test/support/routes { Route, build }
 import ./cases
-import ./helpers { address, table_of }
+import ./helpers { answer, table_of }
 import ./model
-
-fn answer(table: Table, visitor: Str) -> Text {
-  found = table.lookup(address(visitor))
-  "{found.record?.utf8_lossy() else "nothing"} in {found.block}"
-}
 
 test "the longest prefix decides, and the block stops short of other records" {
   table = table_of(["10.1.0.0/16 lab", "10.0.0.0/8 office", "10.1.2.3/32 printer"])
-  expect answer(table, "10.200.0.1") == "office in 10.128.0.0/9"
-  expect answer(table, "10.1.2.2") == "lab in 10.1.2.2/32"
-  expect answer(table, "10.1.2.3") == "printer in 10.1.2.3/32"
-  expect answer(table, "11.0.0.0") == "nothing in 11.0.0.0/8"
-  expect answer(table, "a01:203::") == "nothing in ::/0"
+  expect answer(table, "10.200.0.1") == "10.128.0.0/9 'office'"
+  expect answer(table, "10.1.2.2") == "10.1.2.2/32 'lab'"
+  expect answer(table, "10.1.2.3") == "10.1.2.3/32 'printer'"
+  expect answer(table, "11.0.0.0") == "11.0.0.0/8 none"
+  expect answer(table, "a01:203::") == "::/0 none"
 }
 
 test "a block can be wider than any prefix that was given" {
   table = table_of(["2001:db8::/33 eu", "2001:db8:8000::/33 eu", "2001:db9::/32 eu"])
-  expect answer(table, "2001:db8::1") == "eu in 2001:db8::/31"
+  expect answer(table, "2001:db8::1") == "2001:db8::/31 'eu'"
 }
 
 test "an empty record isn't the same as none" {
   table = table_of(["0.0.0.0/1 "])
-  expect answer(table, "1.1.1.1") == " in 0.0.0.0/1"
-  expect answer(table, "200.1.1.1") == "nothing in 128.0.0.0/1"
+  expect answer(table, "1.1.1.1") == "0.0.0.0/1 ''"
+  expect answer(table, "200.1.1.1") == "128.0.0.0/1 none"
 }
 
 test "an IPv4 address is the same visitor in IPv6 form, and so is a prefix" {
   table = table_of(["10.0.0.0/8 office", "::ffff:10.1.0.0/112 lab", "::/0 other"])
-  expect answer(table, "::ffff:10.200.0.1") == "office in 10.128.0.0/9"
-  expect answer(table, "10.1.0.1") == "lab in 10.1.0.0/16"
-  expect answer(table, "::ffff:200.0.0.1") == "nothing in 128.0.0.0/1"
-  expect answer(table, "::1") == "other in ::/0"
+  expect answer(table, "::ffff:10.200.0.1") == "10.128.0.0/9 'office'"
+  expect answer(table, "10.1.0.1") == "10.1.0.0/16 'lab'"
+  expect answer(table, "::ffff:200.0.0.1") == "128.0.0.0/1 none"
+  expect answer(table, "::1") == "::/0 'other'"
 }
 
 fn expect_right_answers(given: [Route]) {
@@ -59,7 +54,7 @@ test "each address gets its longest prefix's record, and the widest uniform bloc
 
 test "a block that only looks like the mapped range, or like its sibling, is an ordinary one" {
   table = table_of(["2001:db8::fffe:0:0/96 a"])
-  expect answer(table, "2001:db8::ffff:0:1") == "nothing in 2001:db8::ffff:0:0/96"
+  expect answer(table, "2001:db8::ffff:0:1") == "2001:db8::ffff:0:0/96 none"
   for prefix in cases.near_mapped_range() { expect_right_answers([Route { prefix, record: "a" }]) }
 }
 

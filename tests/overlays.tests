@@ -1,6 +1,6 @@
 import ../test/support/routes { Route, build }
 import ./cases
-import ./helpers { address, changes_between, line_for, table_of }
+import ./helpers { address, changes_between, net, table_of, whole_listing, without }
 import ./model
 import ./unusual
 
@@ -36,7 +36,7 @@ test "erasing everything leaves an empty table" {
 
 test "an IPv6 correction leaves IPv4 alone, unless it's in the mapped range" {
   table = table_of(["0.0.0.0/0 a"]).overlaid_with(table_of(["::/0 b"]))
-  expect table.all_blocks().map(line_for) == ["0.0.0.0/0 'a'", "::/0 'b'"]
+  expect whole_listing(table) == ["0.0.0.0/0 'a'", "::/0 'b'"]
 
   corrected = table.overlaid_with(table_of(["::ffff:10.0.0.0/104 c"]))
   expect changes_between(table, corrected) == ["10.0.0.0/8 'a' to 'c'"]
@@ -56,7 +56,7 @@ test "a table of 2^128 blocks can be the upper one, with or without gaps" {
   table = unusual.even_and_odd()
   expect table.overlaid_with(table).bytes() == table.bytes()
 
-  evens = table_of([]).overlaid_with(table, eraser: "b")
+  evens = without(table, "b")
   expect evens.records() == ["a".bytes] and evens.node_count() == 128
   expect table_of(["::/0 b"]).overlaid_with(evens).bytes() == table.bytes()
 }
@@ -93,7 +93,7 @@ test "an overlay has the right answers, and the bytes of a fresh build" (seed: u
 }
 
 test "a correction near the mapped range is an ordinary one" {
-  lower = [Route { prefix: helpers.net("::fffe:8000:0/97"), record: "a" }]
+  lower = [Route { prefix: net("::fffe:8000:0/97"), record: "a" }]
   for prefix in cases.near_mapped_range() {
     expect_right_overlay(lower, [Route { prefix, record: "b" }], none, 0)
   }

@@ -2,7 +2,7 @@
 
 import codec
 import netlabels { Damaged, Table }
-import ./helpers { address, line_for, table_of }
+import ./helpers { answer, table_of }
 
 fn saved() -> List<u8> {
   hex = "6e65746c61626c01020000000a000000090000000000000012230450067008090a0b0c3009"
@@ -23,7 +23,7 @@ fn expect_refusal(bytes: List<u8>, words: Str) {
 test "a table has the bytes that it always had, and they open" {
   expect saved().size == 54
   expect table_of(["10.0.0.0/8 office", "10.64.0.0/10 lab"]).bytes() == saved()
-  expect line_for(Table.open(saved()).lookup(address("10.200.0.1"))) == "10.128.0.0/9 'office'"
+  expect answer(Table.open(saved()), "10.200.0.1") == "10.128.0.0/9 'office'"
 }
 
 test "a refusal says what's wrong with the bytes" {
