@@ -2,9 +2,11 @@
 // std's addr.Table, and prints how long each step took. It builds it again with some prefixes in
 // dispute. It then lays a second one over it, and lists the changes and the result. An argument
 // multiplies the size.
+//
+// `main` times each call, and hands what it returned to a check.
 
 import addr { Addr, Net }
-import netlabels { Builder, Table }
+import netlabels { Builder, Change, Found, Table }
 import random { Rng }
 import ./support/routes { Route, build, builder_of, usual_limit }
 
@@ -13,6 +15,8 @@ const v6_prefixes = 250_000
 const providers = 70_000
 const regions = 250
 const lookups = 1_000_000
+const eraser = "-"
+const region = "R7 "
 
 // Routes come in clusters that are mostly one provider's, with /24 and /48 the usual lengths.
 fn draw_routes(edit rng: Rng, count: Int, is_v4: Bool) -> List<Route> {
@@ -44,13 +48,47 @@ fn draw_visitors(edit rng: Rng, routes: [Route]) -> List<Addr> {
   })
 }
 
+// One prefix in a hundred gets a second provider. Returns those routes, and the ones that a rule
+// would leave if it kept both providers.
+fn add_disputes(routes: [Route]) -> (List<Route>, List<Route>) {
+  var disputed = copy routes, settled = copy routes
+  for i in 0..routes.size by 100 {
+    rival = "AS{i % providers}"
+    disputed.push(Route { prefix: routes[i].prefix, record: rival })
+    settled[i].record = "{rival} or {routes[i].record}"
+  }
+
+  (disputed, settled)
+}
+
+// The corrections are as many as the routes, and one in ten erases.
+fn draw_corrections(edit rng: Rng, scale: Int) -> List<Route> {
+  var routes = draw_routes(edit rng, v4_prefixes * scale, is_v4: true)
+    + draw_routes(edit rng, v6_prefixes * scale, is_v4: false)
+  for i in 0..routes.size by 10 { routes[i].record = eraser }
+  routes
+}
+
+fn timed<T, E>(what: Str, work: fn() -> T fails E) -> T fails E {
+  start = Clock.monotonic()
+  outcome = work()
+  Console.print("{what}: {Clock.monotonic() - start}")
+  outcome
+}
+
 fn check(is_right: Bool, what: Str) {
   if not is_right { panic("wrong {what}") }
 }
 
-// Returns, in order, each address whose record differs from that of the address before it. That
-// can only happen at the start of a route or just after its end.
-fn find_borders(plain: addr.Table<Text>, routes: [Route]) -> List<Addr> {
+// What std's addr.Table makes of some routes. Its borders are the addresses whose records differ
+// from those of the addresses before them, in order.
+type Reference { plain: addr.Table<Text>, borders: List<Addr> }
+
+fn Reference.new(routes: [Route]) -> Reference {
+  var plain = addr.Table<Text>.new()
+  for route in routes { _ = plain.put(route.prefix, route.record) }
+
+  // A border can only be at the start of a route or just after its end.
   var borders = List<Addr>()
   for route in routes {
     for edge in [some(route.prefix.first), route.prefix.last().next()] {
@@ -62,121 +100,81 @@ fn find_borders(plain: addr.Table<Text>, routes: [Route]) -> List<Addr> {
 
   borders.sort_with((a, b) => a.is_before(b))
   borders.dedup()
-  borders
+  Reference { plain, borders }
 }
 
-// Returns the borders that split the block.
-fn borders_in(borders: [Addr], block: Net) -> [Addr] {
-  from borders
+fn Reference.record_of(self, address: Addr) -> [u8]? { @plain.longest_match(address)?.bytes }
 
-  start = borders.partition_point(border => not block.first.is_before(border))
-  end = borders.partition_point(border => not block.last().is_before(border))
-  borders[start..end]
+// Returns the borders that split the block.
+fn Reference.borders_in(self, block: Net) -> [Addr] {
+  start = @borders.partition_point(border => not block.first.is_before(border))
+  end = @borders.partition_point(border => not block.last().is_before(border))
+  @borders[start..end]
+}
+
+fn Reference.is_in_region(self, address: Addr) -> Bool {
+  @record_of(address) is some(record) and record.starts_with(region)
+}
+
+fn Reference.is_all_in_region(self, block: Net) -> Bool {
+  @is_in_region(block.first) and @borders_in(block).all(border => @is_in_region(border))
 }
 
 fn widened(block: Net) -> Net {
   Net.new(block.first, block.prefix_length - 1) else panic("no block is a whole family")
 }
 
-fn time_lookups(
-  table: Table,
-  plain: addr.Table<Text>,
-  borders: [Addr],
-  visitors: [Addr],
-  family: Str,
-) {
-  var start = Clock.monotonic(), total = 0, plain_total = 0
-  for visitor in visitors {
+fn time_lookups(table: Table, reference: Reference, visitors: [Addr], family: Str) {
+  total = timed("{visitors.size} {family} lookups", () => visitors.sum(visitor => {
     found = table.lookup(visitor)
-    total += (found.record?.size else 0) + found.block.prefix_length
-  }
+    (found.record?.size else 0) + found.block.prefix_length
+  }))
 
-  fast = Clock.monotonic() - start
-  start = Clock.monotonic()
-  for visitor in visitors { plain_total += plain.longest_match(visitor)?.size else 0 }
-  slow = Clock.monotonic() - start
-  Console.print("{visitors.size} {family} lookups: {fast}, or {slow} with addr.Table")
+  plain_total = timed("the same with addr.Table", () => {
+    visitors.sum(visitor => reference.record_of(visitor)?.size else 0)
+  })
 
   check(total > plain_total, "totals")  // Using the totals keeps the loops from being dropped.
+}
+
+fn check_lookups(table: Table, reference: Reference, visitors: [Addr]) {
   for visitor in visitors {
     found = table.lookup(visitor)
     for inside in [visitor, found.block.first, found.block.last()] {
-      check(found.record == plain.longest_match(inside)?.bytes, "record for {inside}")
+      check(found.record == reference.record_of(inside), "record for {inside}")
     }
 
-    check(borders_in(borders, found.block).is_empty(), "block for {visitor}: not uniform")
-    check(not borders_in(borders, widened(found.block)).is_empty(), "block for {visitor}: narrow")
+    check(reference.borders_in(found.block).is_empty(), "block for {visitor}: not uniform")
+    check(not reference.borders_in(widened(found.block)).is_empty(), "block for {visitor}: narrow")
   }
 }
 
-fn is_in_region(plain: addr.Table<Text>, address: Addr) -> Bool {
-  plain.longest_match(address) is some(record) and record.starts_with("R7 ")
-}
-
-fn is_all_in_region(plain: addr.Table<Text>, borders: [Addr], block: Net) -> Bool {
-  is_in_region(plain, block.first)
-    and borders_in(borders, block).all(border => is_in_region(plain, border))
-}
-
-fn time_listing(table: Table, plain: addr.Table<Text>, borders: [Addr], routes: [Route]) {
-  start = Clock.monotonic()
-  blocks = table.blocks_where(record => record.starts_with("R7 ")).list()
-  Console.print("listing a region's {blocks.size} blocks: {Clock.monotonic() - start}")
-
+fn check_region(blocks: [Net], reference: Reference, routes: [Route]) {
   // If the blocks are apart and none can be widened, no cover has fewer.
   for i, block in blocks {
     check(i == 0 or blocks[i - 1].last().is_before(block.first), "order at {block}")
-    check(is_all_in_region(plain, borders, block), "block {block}: has other addresses")
-    check(not is_all_in_region(plain, borders, widened(block)), "block {block}: narrow")
+    check(reference.is_all_in_region(block), "block {block}: has other addresses")
+    check(not reference.is_all_in_region(widened(block)), "block {block}: narrow")
   }
 
   ends = blocks.map(block => block.last()) + blocks.filter_map(block => block.last().next())
-  for edge in routes.map(route => route.prefix.first) + borders + ends {
+  for edge in routes.map(route => route.prefix.first) + reference.borders + ends {
     after = blocks.partition_point(block => not edge.is_before(block.first))
     is_listed = after > 0 and blocks[after - 1].contains(edge)
-    check(is_listed == is_in_region(plain, edge), "listing at {edge}")
+    check(is_listed == reference.is_in_region(edge), "listing at {edge}")
   }
 }
 
-// One prefix in a hundred gets a second provider, and the rule keeps both.
-fn time_settling(routes: [Route]) {
-  var disputed = copy routes, settled = copy routes
-  for i in 0..routes.size by 100 {
-    rival = "AS{i % providers}"
-    disputed.push(Route { prefix: routes[i].prefix, record: rival })
-    settled[i].record = "{rival} or {routes[i].record}"
+fn check_overlay(corrected: Table, lower: Reference, upper: Reference) {
+  for edge in lower.borders + upper.borders {
+    correction = upper.record_of(edge)
+    expected = if correction == eraser.bytes { none } else { correction else lower.record_of(edge) }
+    check(corrected.lookup(edge).record == expected, "overlay at {edge}")
   }
-
-  start = Clock.monotonic()
-  table = builder_of(disputed).build_with(records => records.join(" or "))
-  Console.print("building with {disputed.size - routes.size} disputes: {Clock.monotonic() - start}")
-  check(table.bytes() == build(settled).bytes(), "bytes after settling")
-}
-
-// Checks that the blocks follow on from each other, and that they build the same table.
-fn time_whole_listing(table: Table) {
-  start = Clock.monotonic()
-  listed = table.all_blocks().list()
-  Console.print("listing all {listed.size} blocks: {Clock.monotonic() - start}")
-
-  var builder = Builder.new(), next: Addr? = :v4(0)
-  for found in listed {
-    check(found.block.first == (next else :v6(0, 0)), "whole listing before {found.block}")
-    check(table.lookup(found.block.last()) == found, "whole listing at {found.block}")
-    next = found.block.last().next()
-    if found.record is some(record) { builder.add(found.block, record) }
-  }
-
-  check(next is none and listed.last()?.block.first is some(:v6(_, _)), "end of the whole listing")
-  check(builder.build().bytes() == table.bytes(), "bytes from the whole listing")
 }
 
 // The edges have to include each address at which either table's answer changes.
-fn time_changes(before: Table, after: Table, edges: [Addr]) {
-  start = Clock.monotonic()
-  changes = before.changes_to(after).list()
-  Console.print("listing {changes.size} changes: {Clock.monotonic() - start}")
-
+fn check_changes(changes: [Change], before: Table, after: Table, edges: [Addr]) {
   for i, change in changes {
     block = change.block
     was = before.lookup(block.first)
@@ -194,41 +192,18 @@ fn time_changes(before: Table, after: Table, edges: [Addr]) {
   }
 }
 
-// The corrections are as many as the routes, and one in ten erases.
-fn time_weekly_job(
-  table: Table,
-  plain: addr.Table<Text>,
-  borders: [Addr],
-  take routes: List<Route>,
-) {
-  var plain_upper = addr.Table<Text>.new()
-  for i in 0..routes.size by 10 { routes[i].record = "-" }
-  for route in routes { _ = plain_upper.put(route.prefix, route.record) }
-  upper = build(routes)
-
-  var start = Clock.monotonic()
-  corrected = table.overlaid_with(upper, eraser: "-")
-  Console.print("overlaying {routes.size} prefixes: {Clock.monotonic() - start}")
-
-  start = Clock.monotonic()
-  limited = table.overlaid_within(upper, usual_limit, eraser: "-")
-  Console.print("overlaying them within a limit: {Clock.monotonic() - start}")
-  check(limited.bytes() == corrected.bytes(), "bytes within a limit")
-
-  edges = borders + find_borders(plain_upper, routes)
-  for edge in edges {
-    correction = plain_upper.longest_match(edge)?.bytes
-    expected = if correction == "-".bytes {
-      none
-    } else {
-      correction else plain.longest_match(edge)?.bytes
-    }
-
-    check(corrected.lookup(edge).record == expected, "overlay at {edge}")
+// Checks that the blocks follow on from each other, and that they build the same table.
+fn check_whole_listing(listed: [Found], table: Table) {
+  var builder = Builder.new(), next: Addr? = :v4(0)
+  for found in listed {
+    check(found.block.first == (next else :v6(0, 0)), "whole listing before {found.block}")
+    check(table.lookup(found.block.last()) == found, "whole listing at {found.block}")
+    next = found.block.last().next()
+    if found.record is some(record) { builder.add(found.block, record) }
   }
 
-  time_changes(table, corrected, edges)
-  time_whole_listing(corrected)
+  check(next is none and listed.last()?.block.first is some(:v6(_, _)), "end of the whole listing")
+  check(builder.build().bytes() == table.bytes(), "bytes from the whole listing")
 }
 
 fn main() {
@@ -244,28 +219,51 @@ fn main() {
   var routes = v4_routes + v6_routes
   rng.shuffle(edit routes)
 
-  var start = Clock.monotonic()
-  built = build(routes)
-  Console.print("building from {routes.size} prefixes: {Clock.monotonic() - start}")
+  built = timed("building from {routes.size} prefixes", () => build(routes))
+  check(build(routes.reversed()).bytes() == built.bytes(), "bytes in another order")
+  var saved = copy built.bytes()
+  table = timed("opening", () => Table.open(replace(edit saved, [])))
   Console.print(
-    "{built.bytes().size} bytes, {built.node_count()} nodes, {built.link_width()}-bit links"
+    "{table.bytes().size} bytes, {table.node_count()} nodes, {table.link_width()}-bit links"
   )
 
-  saved = copy built.bytes()
-  start = Clock.monotonic()
-  table = Table.open(saved)
-  Console.print("opening: {Clock.monotonic() - start}")
-  check(build(routes.reversed()).bytes() == built.bytes(), "bytes in another order")
-  time_settling(routes)
+  (disputed, rulings) = add_disputes(routes)
+  settled = timed("building with {disputed.size - routes.size} disputes", () => {
+    builder_of(disputed).build_with(records => records.join(" or "))
+  })
 
-  var plain = addr.Table<Text>.new()
-  for route in routes { _ = plain.put(route.prefix, route.record) }
-  borders = find_borders(plain, routes)
-  time_lookups(table, plain, borders, draw_visitors(edit rng, v4_routes), "IPv4")
-  time_lookups(table, plain, borders, draw_visitors(edit rng, v6_routes), "IPv6")
-  time_listing(table, plain, borders, routes)
+  check(settled.bytes() == build(rulings).bytes(), "bytes after settling")
 
-  corrections = draw_routes(edit rng, v4_prefixes * scale, is_v4: true)
-    + draw_routes(edit rng, v6_prefixes * scale, is_v4: false)
-  time_weekly_job(table, plain, borders, corrections)
+  reference = Reference.new(routes)
+  for (family, family_routes) in [("IPv4", v4_routes[..]), ("IPv6", v6_routes[..])] {
+    visitors = draw_visitors(edit rng, family_routes)
+    time_lookups(table, reference, visitors, family)
+    check_lookups(table, reference, visitors)
+  }
+
+  blocks = timed("listing a region", () => {
+    table.blocks_where(record => record.starts_with(region)).list()
+  })
+
+  check_region(blocks, reference, routes)
+
+  corrections = draw_corrections(edit rng, scale)
+  upper = build(corrections)
+  upper_reference = Reference.new(corrections)
+  corrected =
+    timed("overlaying {corrections.size} prefixes", () => table.overlaid_with(upper, eraser))
+  check_overlay(corrected, reference, upper_reference)
+
+  limited =
+    timed("overlaying them within a limit", () => table.overlaid_within(upper, usual_limit, eraser))
+  check(limited.bytes() == corrected.bytes(), "bytes within a limit")
+
+  changes = timed("listing the changes", () => table.changes_to(corrected).list())
+  check_changes(changes, table, corrected, reference.borders + upper_reference.borders)
+
+  listed = timed("listing the whole table", () => corrected.all_blocks().list())
+  check_whole_listing(listed, corrected)
+  Console.print(
+    "{blocks.size} blocks in the region, {changes.size} changes, {listed.size} blocks in all"
+  )
 }
