@@ -100,6 +100,13 @@ fn node_at(stored: Sections, index: Size) -> Node {
   stored.node(Link(Int(stored.record_count) + 1 + index))
 }
 
+// What `node_at` returns. Table's claims have to use this, for the reason at `descents.link_below`.
+spec fn halves_at(stored: Sections, index: Int) -> Node {
+  if index < 0 or index >= stored.node_count { return [0, 0] }
+  node = Link(Int(stored.record_count) + 1 + index)
+  [stored.child(node, 0), stored.child(node, 1)]
+}
+
 pub spec fn has_no_repeats(stored: Sections) -> Bool {
   every b in 0..Int(stored.node_count) {
     every a in 0..b { not are_duplicates(stored, a, b) }
@@ -107,7 +114,7 @@ pub spec fn has_no_repeats(stored: Sections) -> Bool {
 }
 
 spec fn are_duplicates(stored: Sections, a: Int, b: Int) -> Bool {
-  0 <= a < b < stored.node_count and node_at(stored, a) == node_at(stored, b)
+  0 <= a < b < stored.node_count and halves_at(stored, a) == halves_at(stored, b)
 }
 
 pub spec fn is_all_used(stored: Sections) -> Bool {
@@ -122,7 +129,7 @@ spec fn is_used(stored: Sections, link: Int) -> Bool {
 
 spec fn is_parent(stored: Sections, index: Int, link: Int) -> Bool {
   0 <= index < stored.node_count
-    and (node_at(stored, index)[0] == link or node_at(stored, index)[1] == link)
+    and (halves_at(stored, index)[0] == link or halves_at(stored, index)[1] == link)
 }
 
 // What the counts show about the first few nodes.
@@ -140,7 +147,10 @@ spec fn counts_parents(stored: Sections, parents: [u8], done: Int) -> Bool {
 
 spec fn least_parents(stored: Sections, parents: [u8], index: Int) -> Int {
   if index < 0 or index >= stored.node_count { return 0 }
-  min(parents.get(node_at(stored, index)[0]) else 0, parents.get(node_at(stored, index)[1]) else 0)
+  min(
+    parents.get(halves_at(stored, index)[0]) else 0,
+    parents.get(halves_at(stored, index)[1]) else 0,
+  )
 }
 
 spec data Place { family: Family, prefix: Prefix }

@@ -50,3 +50,15 @@ for claim, reads in [("", READS), ("claim never panics\n", SAFE_READS)]:
         reader = new_program("reader", source, ["may read labels.bin"])
         shutil.copy(example / "labels.bin", reader)
         expect(run(reader, release(reader)), "true\n", call)
+
+# A program may have code for tables that it doesn't run yet.
+IDLE = """\
+import local/netlabels { Table }
+
+pub fn answers(table: Table) -> List<Bool> { [CALLS] }
+
+fn main() { Console.print("idle") }
+"""
+
+idle = new_program("idle", IDLE.replace("CALLS", ", ".join(READS)), [])
+expect(run(idle, release(idle)), "idle\n", "a program that opens no table")
