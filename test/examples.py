@@ -4,7 +4,9 @@
 from support.importers import expect, new_program, readme_examples, release, run
 
 PRINTS = {
-    "netlabels": ["office", "10.128.0.0/9", "10.0.0.0/10", "10.128.0.0/9"],
+    "Building a table and looking addresses up": [
+        "office", "10.128.0.0/9", "10.0.0.0/10", "10.128.0.0/9",
+    ],
     "Prefixes with several records": ["AS1 or AS2", "AS3"],
     "The weekly job": None,  # It needs tables to run on, so weekly.py does that.
     "Limiting an overlay's work": ["10.128.0.0/9"],

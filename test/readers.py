@@ -40,7 +40,7 @@ SAFE_READS = [
 ]
 
 expect_each_call("Table", [READER, *READS])
-example = new_program("example", *readme_examples()["netlabels"])
+example = new_program("example", *readme_examples()["Building a table and looking addresses up"])
 run(example, "stet", "run")
 
 for claim, reads in [("", READS), ("claim never panics\n", SAFE_READS)]:
