@@ -51,7 +51,6 @@ pub fn Walk.new(take guide: G) -> Walk<G> {
 
   v4 = whole(:v4, guide.root(:v4))
   v6 = whole(:v6, guide.root(:v6))
-  proof roots_hold_everything(v4, v6)
   Walk { guide, pending: [v6, v4] }
 }
 

@@ -73,9 +73,10 @@ proof fn coverage_is_right(stored: Sections, coverage: [Coverage], visit: Visit<
   }
 
   Visit { family, prefix, .. } = visit
-  descents.stays_in_tree(stored, family, prefix, prefix.length)
   if coverage[link] == :partial {
     descents.node_splits(stored, family, prefix, link, 0)
+
+    // Each half leads to its child.
     descents.block_splits(stored, family, prefix, link, 0)
     descents.block_splits(stored, family, prefix, link, 1)
   } else {

@@ -13,12 +13,6 @@ spec fn most_visits(height: Int) -> Int {
   if height <= 0 { 1 } else { 1 + 2 * most_visits(height - 1) }
 }
 
-proof fn roots_hold_everything<Links: Plain>(v4: Visit<Links>, v6: Visit<Links>) {
-  require v4.family == :v4, v6.family == :v6, v4.prefix == everything, v6.prefix == everything
-  claim is_block(v4) and is_block(v6)
-  claim every visitor: Addr { v4.holds(visitor) != v6.holds(visitor) }
-}
-
 proof fn halves_share_the_block<Links: Plain>(
   visit: Visit<Links>,
   first: Visit<Links>,
